@@ -1,0 +1,68 @@
+// A length in terms of unknown lengths, such as (width - 36mm) / 3.
+import big { Integer }
+import ./fraction { Fraction, divide_exactly }
+import ./linear { Linear, Point, combine }
+
+// Variable 0 stands for one millimeter, so the fixed part of a formula is a term like any other.
+// In a claim, a Point then gives every length as a fraction, with `point.of(0)` as the denominator.
+pub const millimeter = 0
+
+// The number of an unknown length.
+pub type Unknown = Size where it > millimeter
+
+// Its value is sum / divisor.
+pub type Formula { pub readonly sum: Linear, pub readonly divisor: Integer }
+  claim @divisor.value() > 0
+
+// Whether this formula has the value of top / bottom at a point.
+pub spec fn Formula.equals(self, point: Point, top: Int, bottom: Int) -> Bool {
+  @sum.at(point) * bottom == top * @divisor.value()
+}
+
+// Returns sum / divisor in lowest terms.
+pub fn Formula.new(sum: Linear, divisor: Integer) -> Formula {
+  require not divisor.is_zero()
+  claim every point: Point { result.equals(point, sum.at(point), divisor.value()) }
+
+  common = sum.common_factor_with(divisor)
+  factor = if divisor.sign() < 0 { common.neg() } else { common }
+  Formula { sum: sum.divided_by(factor), divisor: divide_exactly(divisor, factor) }
+}
+
+pub fn Formula.unknown(unknown: Unknown) -> Formula {
+  Formula { sum: Linear.variable(unknown), divisor: Integer.from_int(1) }
+}
+
+pub fn Formula.fixed(length: Fraction) -> Formula {
+  Formula { sum: Linear.variable(millimeter).times(length.numerator), divisor: length.denominator }
+}
+
+pub fn Formula.plus(self, other: Formula) -> Formula {
+  claim every point: Point {
+    result.equals(
+      point,
+      other.divisor.value() * @sum.at(point) + @divisor.value() * other.sum.at(point),
+      @divisor.value() * other.divisor.value(),
+    )
+  }
+
+  Formula(combine(other.divisor, @sum, @divisor, other.sum), @divisor.mul(other.divisor))
+}
+
+pub fn Formula.times(self, factor: Fraction) -> Formula {
+  claim every point: Point {
+    result.equals(point, factor.top() * @sum.at(point), factor.bottom() * @divisor.value())
+  }
+
+  Formula(@sum.times(factor.numerator), factor.denominator.mul(@divisor))
+}
+
+pub fn Formula.minus(self, other: Formula) -> Formula { @plus(other.times(Fraction.of(-1))) }
+
+// Returns what's left of the length when every unknown is 0.
+pub fn Formula.fixed_part(self) -> Fraction { Fraction(@sum.coefficient(millimeter), @divisor) }
+
+// Returns each unknown that the length depends on, and how many times it counts.
+pub fn Formula.multiples(self) -> List<(Unknown, Fraction)> {
+  @sum.terms.filter_map(term => (try Unknown.of(term.index), Fraction(term.coefficient, @divisor)))
+}
