@@ -7,9 +7,6 @@ import ./linear { Linear, Point, combine }
 // In a claim, a Point then gives every length as a fraction, with `point.of(0)` as the denominator.
 pub const millimeter = 0
 
-// The number of an unknown length.
-pub type Unknown = Size where it > millimeter
-
 // Its value is sum / divisor.
 pub type Formula { pub readonly sum: Linear, pub readonly divisor: Integer }
   claim @divisor.value() > 0
@@ -29,8 +26,8 @@ pub fn Formula.new(sum: Linear, divisor: Integer) -> Formula {
   Formula { sum: sum.divided_by(factor), divisor: divide_exactly(divisor, factor) }
 }
 
-pub fn Formula.unknown(unknown: Unknown) -> Formula {
-  Formula { sum: Linear.variable(unknown), divisor: Integer.from_int(1) }
+pub fn Formula.variable(index: Size) -> Formula {
+  Formula { sum: Linear.variable(index), divisor: Integer.from_int(1) }
 }
 
 pub fn Formula.fixed(length: Fraction) -> Formula {
@@ -63,6 +60,12 @@ pub fn Formula.minus(self, other: Formula) -> Formula { @plus(other.times(Fracti
 pub fn Formula.fixed_part(self) -> Fraction { Fraction(@sum.coefficient(millimeter), @divisor) }
 
 // Returns each unknown that the length depends on, and how many times it counts.
-pub fn Formula.multiples(self) -> List<(Unknown, Fraction)> {
-  @sum.terms.filter_map(term => (try Unknown.of(term.index), Fraction(term.coefficient, @divisor)))
+pub fn Formula.multiples(self) -> List<(Size, Fraction)> {
+  unknowns = @sum.terms.filter(term => term.index != millimeter)
+  unknowns.map(term => (term.index, Fraction(term.coefficient, @divisor)))
+}
+
+// Returns the length, or none if it depends on an unknown.
+pub fn Formula.value(self) -> Fraction? {
+  if @sum.terms.all(term => term.index == millimeter) { @fixed_part() } else { none }
 }

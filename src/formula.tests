@@ -1,5 +1,5 @@
 test "a formula is kept in lowest terms" {
-  width = Formula.unknown(1)
+  width = Formula.variable(1)
   third = width.minus(Formula.fixed(Fraction.of(36))).times(Fraction.of(1, 3))
   expect third.fixed_part() == Fraction.of(-12)
   expect third.multiples() == [(1, Fraction.of(1, 3))]
@@ -7,7 +7,7 @@ test "a formula is kept in lowest terms" {
 }
 
 test "an unknown that cancels is gone" {
-  width = Formula.unknown(1)
+  width = Formula.variable(1)
   nothing = Formula.fixed(Fraction.of(0))
   expect width.minus(width) == nothing
   expect width.times(Fraction.of(0)) == nothing

@@ -38,6 +38,14 @@ pub fn Linear.coefficient(self, index: Size) -> Integer {
   term.coefficient
 }
 
+// Leaves out one variable's term.
+pub fn Linear.without(self, index: Size) -> Linear {
+  at = @terms.find_where(term => term.index == index) else return self
+  var terms = @terms
+  _ = terms.remove(at)
+  Linear { terms }
+}
+
 // Returns a·left + b·right.
 pub fn combine(a: Integer, left: Linear, b: Integer, right: Linear) -> Linear {
   require not a.is_zero(), not b.is_zero()
