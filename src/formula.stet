@@ -27,6 +27,8 @@ pub fn Formula.new(sum: Linear, divisor: Integer) -> Formula {
 }
 
 pub fn Formula.variable(index: Size) -> Formula {
+  claim every point: Point { result.equals(point, point.of(index), 1) }
+
   Formula { sum: Linear.variable(index), divisor: Integer.from_int(1) }
 }
 
@@ -67,5 +69,25 @@ pub fn Formula.multiples(self) -> List<(Size, Fraction)> {
 
 // Returns the length, or none if it depends on an unknown.
 pub fn Formula.value(self) -> Fraction? {
-  if @sum.terms.all(term => term.index == millimeter) { @fixed_part() } else { none }
+  claim if result is some(length) {
+    every point: Point {
+      @equals(point, length.top() * point.of(millimeter), length.bottom())
+    }
+  }
+
+  if @sum.terms.any(term => term.index != millimeter) { return none }
+  proof only_fixed(@sum)
+  @fixed_part()
+}
+
+// A sum with no unknowns is just its fixed part.
+pub proof fn only_fixed(sum: Linear) {
+  require every term in sum.terms { term.index == millimeter }
+  claim every point: Point {
+    sum.at(point) == sum.coefficient(millimeter).value() * point.of(millimeter)
+  }
+
+  prove sum.terms.size <= 1 by {
+    cases sum.terms.size > 1 and sum.terms[0].index < sum.terms[1].index
+  }
 }

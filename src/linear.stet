@@ -40,6 +40,10 @@ pub fn Linear.coefficient(self, index: Size) -> Integer {
 
 // Leaves out one variable's term.
 pub fn Linear.without(self, index: Size) -> Linear {
+  claim every point: Point {
+    result.at(point) == @at(point) - @coefficient(index).value() * point.of(index)
+  }
+
   at = @terms.find_where(term => term.index == index) else return self
   var terms = @terms
   _ = terms.remove(at)
@@ -111,6 +115,7 @@ pub fn Linear.common_factor_with(self, number: Integer) -> Integer {
 
 // `factor` has to divide every coefficient.
 pub fn Linear.divided_by(self, factor: Integer) -> Linear {
+  require not factor.is_zero()
   claim every point: Point { result.at(point) * factor.value() == @at(point) }
 
   var terms = List<Term>()

@@ -1,9 +1,11 @@
 // Solves linear equations by Gaussian elimination, one at a time. An equation is a Formula that has
 // to come to zero, and is named by its position in the list.
+part proofs/solver
+
 import big { Integer }
-import ./formula { Formula, millimeter }
+import ./formula { Formula, millimeter, only_fixed }
 import ./fraction { Fraction }
-import ./linear { Linear, combine }
+import ./linear { Linear, Point, combine }
 
 // What an unknown equals, and the equations which that follows from. The formula mentions only free
 // unknowns, so a free unknown's formula is itself.
@@ -22,44 +24,97 @@ pub data Solution { answers: List<Answer>, overlaps: List<Overlap> }
 data Row { sum: Linear, sources: Linear }
 
 // Each row is kept under its last unknown, which is the one that it's solved for.
-type Rows = Map<Size, Row>
+type System { equations: [Formula], rows: Map<Size, Row> = Map() }
+  claim every _, row in @rows { row.follows(@equations) }
+
+// Whether the equations with these numbers are true at a point.
+pub spec fn sources_hold(sources: [Size], equations: [Formula], point: Point) -> Bool {
+  every index, equation in equations {
+    if sources.has(index) { equation.sum.at(point) == 0 }
+  }
+}
+
+// Whether an answer is right wherever its sources hold.
+pub spec fn Answer.follows(self, unknown: Int, equations: [Formula]) -> Bool {
+  every point: Point {
+    if sources_hold(@sources, equations, point) { @formula.equals(point, point.of(unknown), 1) }
+  }
+}
+
+// Whether no lengths at all make an overlap's sources true together.
+pub spec fn Overlap.is_impossible(self, equations: [Formula]) -> Bool {
+  every point: Point {
+    point.of(millimeter) == 0 or not sources_hold(@sources, equations, point)
+  }
+}
 
 // The unknowns are numbered from 1 to `unknown_count`. Where there's a choice, those with the lower
 // numbers are left free, so the answers don't depend on the order of equations that agree. An
 // equation that conflicts with earlier ones is set aside.
 pub fn solve(equations: [Formula], unknown_count: Size) -> Solution {
-  var rows = Rows(), overlaps = List<Overlap>()
-  for index, equation in equations {
-    row = simplified(Row { sum: equation.sum, sources: Linear.variable(index) }, rows)
-    if row.last_unknown() is some(unknown) {
-      rows[unknown] = row
-    } else {
-      overlaps.push(row.overlap(index, equation))
-    }
+  claim result.answers.size == unknown_count + 1
+
+  // Nothing is guessed.
+  claim every unknown, answer in result.answers { answer.follows(unknown, equations) }
+
+  // No conflict is a false alarm.
+  claim every overlap in result.overlaps {
+    overlap.gap.top() == 0 or overlap.is_impossible(equations)
   }
 
-  Solution { answers: answers_from(rows, unknown_count), overlaps }
+  var system = System { equations }, overlaps = List<Overlap>()
+  for index in 0..equations.size {
+    invariant system.equations == equations
+    invariant every overlap in overlaps {
+      overlap.gap.top() == 0 or overlap.is_impossible(equations)
+    }
+
+    if system.meet(index) is some(overlap) { overlaps.push(overlap) }
+  }
+
+  Solution { answers: system.answers(unknown_count), overlaps }
 }
 
-// Eliminates a row's last unknown until it ends in one that has no row yet, or has none left. The
-// others can wait for `answers_from`, which saves rewriting the rows after each equation.
-fn simplified(take start: Row, rows: Rows) -> Row {
-  var row = start
-  while row.last_unknown() is some(unknown) and rows.get(unknown) is some(other) {
+// Takes in the next equation. Its last unknown is eliminated until it ends in one that has no row
+// yet, or has none left. The others can wait for `answers`, which saves rewriting the earlier rows
+// after each equation.
+fn System.meet(edit self, index: Size) -> Overlap? {
+  require index < @equations.size
+  claim @equations == old @equations
+  claim if result is some(overlap) { overlap.gap.top() == 0 or overlap.is_impossible(@equations) }
+
+  var row = Row { sum: @equations[index].sum, sources: Linear.variable(index) }
+  while row.last_unknown() is some(unknown) {
+    invariant row.follows(@equations)
+
+    other = @rows.get(unknown) else {
+      @rows[unknown] = row
+      return none
+    }
+
     row = row.without(unknown, other)
   }
 
-  row
+  proof row_holds_with_sources(row, @equations)
+  row.overlap(index, @equations[index])
 }
 
 // Substitutes each row into the later ones, so that just its own unknown and free ones are left.
-fn answers_from(take unfinished: Rows, unknown_count: Size) -> List<Answer> {
-  var rows = unfinished, answers = List<Answer>()
+fn System.answers(edit self, unknown_count: Size) -> List<Answer> {
+  claim result.size == unknown_count + 1
+  claim every unknown, answer in result { answer.follows(unknown, old @equations) }
+
+  var answers = List<Answer>()
   for variable in 0..unknown_count + 1 {
-    if rows.has(variable) {
-      row = substituted(variable, rows)
+    invariant @equations == old @equations and answers.size == variable
+    invariant every _, row in @rows { row.follows(@equations) }
+    invariant every unknown, answer in answers { answer.follows(unknown, @equations) }
+
+    if @rows.has(variable) {
+      row = @substituted(variable)
+      proof row_holds_with_sources(row, @equations)
       answers.push(row.solved_for(variable))
-      rows[variable] = row
+      @rows[variable] = row
     } else {
       answers.push(Answer { formula: Formula.variable(variable), sources: [] })
     }
@@ -68,12 +123,16 @@ fn answers_from(take unfinished: Rows, unknown_count: Size) -> List<Answer> {
   answers
 }
 
-fn substituted(unknown: Size, rows: Rows) -> Row {
-  var row = rows[unknown]
+fn System.substituted(self, unknown: Size) -> Row {
+  claim result.follows(@equations)
+
+  var row = @rows[unknown]
   loop {
-    term = row.sum.terms.first_where(each => each.index != unknown and rows.has(each.index))
+    invariant row.follows(@equations)
+
+    term = row.sum.terms.first_where(each => each.index != unknown and @rows.has(each.index))
       else return row
-    row = row.without(term.index, rows[term.index])
+    row = row.without(term.index, @rows[term.index])
   }
 }
 
@@ -84,6 +143,12 @@ fn Row.last_unknown(self) -> Size? {
 
 // Cancels an unknown that both rows have. Multiplying, and not dividing, keeps the numbers whole.
 fn Row.without(self, unknown: Size, other: Row) -> Row {
+  claim every x: Point {
+    every y: Point {
+      if @balances(x, y) and other.balances(x, y) { result.balances(x, y) }
+    }
+  }
+
   a = other.sum.coefficient(unknown)
   b = @sum.coefficient(unknown).neg()
   sum = combine(a, @sum, b, other.sum)
@@ -92,6 +157,12 @@ fn Row.without(self, unknown: Size, other: Row) -> Row {
 }
 
 fn Row.in_lowest_terms(take self) -> Row {
+  claim every x: Point {
+    every y: Point {
+      if (old self).balances(x, y) { result.balances(x, y) }
+    }
+  }
+
   factor = @sources.common_factor_with(@sum.common_factor_with(Integer.from_int(0)))
   if factor.to_int() == 1 { return self }
 
@@ -100,12 +171,24 @@ fn Row.in_lowest_terms(take self) -> Row {
 
 // If c·x + rest = 0, then x = rest / -c.
 fn Row.solved_for(self, unknown: Size) -> Answer {
+  claim result.sources == @source_list()
+  claim every point: Point {
+    if @sum.at(point) == 0 { result.formula.equals(point, point.of(unknown), 1) }
+  }
+
   formula = Formula(@sum.without(unknown), @sum.coefficient(unknown).neg())
   Answer { formula, sources: @source_list() }
 }
 
 // Describes a row that has no unknowns left.
 fn Row.overlap(self, index: Size, equation: Formula) -> Overlap {
+  require @last_unknown() is none
+  claim result.sources == @source_list()
+  claim every point: Point {
+    if @sum.at(point) == 0 { result.gap.top() == 0 or point.of(millimeter) == 0 }
+  }
+
+  proof only_fixed(@sum)
   scale = @sources.coefficient(index).mul(equation.divisor)
   gap = Fraction(@sum.coefficient(millimeter), scale)
   Overlap { equation: index, sources: @source_list(), gap }
