@@ -3,14 +3,14 @@ import big { Integer }
 import scan
 import unicode
 import ./fraction { Fraction }
-import ./syntax { Expression, Line, Mistake }
+import ./syntax { Expression, Mistake }
 import ./tape { Unit, unit_named }
 
 const digits = ascii_set("0123456789")
 const keywords: List<Text> = ["assembly", "by", "let", "number", "of", "part", "tape", "use"]
 
 pub type LineReader {
-  line_number: Int,
+  pub readonly line_number: Int,
   input: scan.Scanner,
   pub readonly saw_imperial: Bool = false,
 }
@@ -18,8 +18,8 @@ pub type LineReader {
 // A number as it was written, such as 3, 0.75 or 1 1/2, and the unit after it.
 pub data Amount { number: Fraction, unit: Unit? }
 
-pub fn LineReader.new(line: Line) -> LineReader {
-  LineReader { line_number: line.number, input: scan.new(line.text) }
+pub fn LineReader.new(line_number: Int, text: Str) -> LineReader {
+  LineReader { line_number, input: scan.new(text) }
 }
 
 pub fn LineReader.mistake(self, message: Str) -> Mistake { Mistake { line: @line_number, message } }

@@ -1,6 +1,5 @@
 fn read(text: Str) -> Expression {
-  line = Line { number: 1, text }
-  var reader = LineReader(line)
+  var reader = LineReader(1, text)
   expression = reader.expression()
   if not reader.is_done() { fail reader.expected("the end") }
   expression

@@ -1,13 +1,20 @@
 // A plan as it was written, before any name is looked up.
 import ./fraction { Fraction }
+import ./tape { Tape }
 
-// `text` has no comment, and single spaces between its words.
-pub data Line { number: Int, text: Text }
+pub data Plan {
+  tape: Tape,
+  statements: List<Statement>,
+  lines: List<Text>,  // These have no comments, and single spaces between their words.
+}
+
+// One line may make several of these. `let a = 1in` is a declaration and an equation.
+pub data Statement { line: Int, kind: Kind }
+
+pub type Kind = unknown(name: Text) | equation(sides: List<Expression>)
 
 // Why a plan can't be read.
 pub data Mistake { line: Int, message: Text }
-
-pub fn Line.mistake(self, message: Str) -> Mistake { Mistake { line: @number, message } }
 
 pub type Expression =
   | number(Fraction)

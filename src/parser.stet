@@ -1,0 +1,66 @@
+// Turns a plan's text into statements. Each one takes a single line.
+import ./line_reader { LineReader }
+import ./syntax { Expression, Kind, Mistake, Plan, Statement }
+import ./tape { Tape }
+
+type Parser { statements: List<Statement> = [], tape: Tape? = none }
+
+pub fn parse(text: Str) -> Plan {
+  lines = text.trim_prefix("\u{feff}").lines().map(line => line.cut('#').0.words().list().join(" "))
+  var parser = Parser {}, is_imperial = false
+  for index, line in lines {
+    if line.is_empty() { continue }
+
+    var reader = LineReader(index + 1, line)
+    parser.read_line(edit reader) catch TooDeep {} {
+      fail reader.mistake("this is nested too deeply")
+    }
+
+    if not reader.is_done() { fail reader.expected("the end of the line") }
+    if reader.saw_imperial { is_imperial = true }
+  }
+
+  usual_tape = if is_imperial { Tape.sixteenths() } else { Tape.millimeters() }
+  Plan { tape: parser.tape else usual_tape, statements: parser.statements, lines }
+}
+
+fn Parser.read_line(edit self, edit reader: LineReader) {
+  if reader.eat_keyword("let") {
+    @read_unknowns(edit reader)
+  } else if reader.eat_keyword("tape") {
+    if @tape is not none { fail reader.mistake("the plan already has a tape") }
+    @tape = read_tape(edit reader)
+  } else {
+    first = reader.expression()
+    reader.need("=")
+    @read_equation(edit reader, first)
+  }
+}
+
+fn Parser.add(edit self, line: Int, take kind: Kind) { @statements.push(Statement { line, kind }) }
+
+// let gap, ply = 18mm
+fn Parser.read_unknowns(edit self, edit reader: LineReader) {
+  loop {
+    name = reader.name()
+    @add(reader.line_number, :unknown(name))
+    if reader.eat("=") { @read_equation(edit reader, :name(name)) }
+    if not reader.eat(",") { return }
+  }
+}
+
+// Reads what follows the first `=` in a chain such as `a = b = c`.
+fn Parser.read_equation(edit self, edit reader: LineReader, take first: Expression) {
+  var sides: List<Expression> = [first, reader.expression()]
+  while reader.eat("=") { sides.push(reader.expression()) }
+  @add(reader.line_number, :equation(sides))
+}
+
+// tape 1/16in
+fn read_tape(edit reader: LineReader) -> Tape {
+  if reader.amount() is some(amount) and amount.unit is some(unit) {
+    if Tape.with_step(amount.number.times(unit.length()), unit) is some(tape) { return tape }
+  }
+
+  fail reader.mistake("a tape's step has to be a length above zero, such as 1/16in or 0.5mm")
+}

@@ -1,0 +1,34 @@
+import ./fraction { Fraction }
+
+fn kinds(text: Str) -> List<Kind> { parse(text).statements.map(statement => statement.kind) }
+fn mm(length: Int) -> Expression { :length(Fraction.of(length)) }
+
+test "`let` declares unknowns, and may equate them" {
+  expect kinds("let gap, ply = 18mm")
+    == [:unknown("gap"), :unknown("ply"), :equation([:name("ply"), mm(18)])]
+  expect kinds("letter = b = 2cm") == [:equation([:name("letter"), :name("b"), mm(20)])]
+}
+
+test "comments, blank lines and a Windows editor's marks are skipped" {
+  plan = parse("\u{feff}# A box\r\n\r\n\tlet   a  # its width\r\n")
+  expect plan.statements == [Statement { line: 3, kind: :unknown("a") }]
+  expect plan.lines == ["", "", "let a"]
+}
+
+test "the tape is in inches if any length is, unless the plan names one" {
+  expect parse("a = 1mm").tape == Tape.millimeters()
+  expect parse(each("a = 1mm\nb = 1ft", "b = 1\"\na = 1mm")).tape == Tape.sixteenths()
+  expect parse("a = 1in\ntape 1mm").tape == Tape.millimeters()
+  expect parse("tape 0.5cm").tape == Tape.with_step(Fraction.of(5), :centimeter)
+}
+
+test "a line that isn't a statement is refused" {
+  expect parse(each("\na", "\na = ", "\nlet", "\nlet a b", "\na = 1in)")) fails Mistake {
+    line: 2,
+    ..,
+  }
+
+  expect parse(each("tape", "tape 0mm", "tape -1mm", "tape 1/16")) fails Mistake { line: 1, .. }
+  expect parse("tape 1mm\ntape 1mm") fails Mistake { line: 2, .. }
+  expect parse("(".repeat(2000)) fails Mistake { line: 1, message: "this is nested too deeply" }
+}
