@@ -1,0 +1,40 @@
+import ./fraction { Fraction }
+import ./parser { parse }
+
+fn differences(text: Str) -> List<Formula> {
+  design_of(parse(text)).equations.map(equation => equation.difference)
+}
+
+fn complaint(text: Str) -> Text {
+  _ = design_of(parse(text)) catch mistake { return "{mistake.line}: {mistake.message}" }
+  "none"
+}
+
+test "a chain is an equation for each `=`, and names may be declared later" {
+  a = Formula.variable(1)
+  b = Formula.variable(2)
+  expect differences("a = b = 0\nlet a, b") == [a.minus(b), b]
+}
+
+test "arithmetic is exact, and goes from left to right" {
+  expected = Formula.variable(1).times(Fraction.of(1, 12)).minus(Formula.fixed(Fraction.of(127, 5)))
+  left = each("a/3/4", "a - a/2 - 5/12 * a", "(0.1 + 0.2) * a * 10 / 36", "-a / -(2 * 6)")
+  expect differences("let a\n{left} = 1in") == [expected]
+}
+
+test "a mistyped or repeated name is refused" {
+  expect complaint("let ply\nplyy = 18mm") == "2: `plyy` isn't declared"
+  expect complaint("let ply\nlet ply") == "2: `ply` is also declared on line 1"
+}
+
+test "a missing unit is never guessed" {
+  expect complaint("let a = 30") == "1: expected a length, but 30 has no unit"
+  expect complaint("let a = 1-1/2in")
+    == "1: 1 has no unit, so it can't be added to or taken from a length"
+}
+
+test "an equation has to be linear" {
+  expect complaint("let a = a * a") == "1: can't multiply a length by a length"
+  expect complaint("let a = 1in / a") == "1: can't divide by a length"
+  expect complaint("let a = 1in / (2 - 2)") == "1: can't divide by zero"
+}

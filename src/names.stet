@@ -1,0 +1,89 @@
+// What each name stands for, and what an expression comes to. Lengths and plain numbers are kept
+// apart, which catches a missing unit, and keeps every equation linear.
+import ./formula { Formula }
+import ./fraction { Fraction }
+import ./syntax { Expression, Mistake }
+import ./tape { number_text }
+
+type Quantity = number(Fraction) | length(Formula)
+
+data Declaration { line: Int, variable: Size }
+
+pub type Names { declarations: Map<Text, Declaration> = Map() }
+
+pub fn Names.new() -> Names { Names {} }
+
+pub fn Names.declare(edit self, name: Str, line: Int, variable: Size) {
+  if @declarations.get(name) is some(other) {
+    fail Mistake { line, message: "`{name}` is also declared on line {other.line}" }
+  }
+
+  @declarations[name] = Declaration { line, variable }
+}
+
+// A plain 0 will do for a length, since it's the same in any unit.
+pub fn Names.length_of(self, expression: Expression, line: Int) -> Formula {
+  match @evaluate(expression, line) {
+    :length(formula) => formula
+    :number(number) if number.is_zero() => Formula.fixed(number)
+    :number(number) => fail Mistake {
+      line,
+      message: "expected a length, but {number_text(number)} has no unit",
+    }
+  }
+}
+
+fn Names.evaluate(self, expression: Expression, line: Int) -> Quantity {
+  match expression {
+    :number(number) => :number(number)
+    :length(length) => :length(Formula.fixed(length))
+    :name(name) => @look_up(name, line)
+    :negated(inner) => multiply(:number(Fraction.of(-1)), @evaluate(inner, line), line)
+    :reciprocal(inner) => invert(@evaluate(inner, line), line)
+    :sum(terms) => {
+      var sum = @evaluate(terms[0], line)
+      for term in terms[1..] { sum = add(sum, @evaluate(term, line), line) }
+      sum
+    }
+    :product(factors) => {
+      var product = @evaluate(factors[0], line)
+      for factor in factors[1..] { product = multiply(product, @evaluate(factor, line), line) }
+      product
+    }
+  }
+}
+
+fn Names.look_up(self, name: Str, line: Int) -> Quantity {
+  declaration = @declarations.get(name)
+    else fail Mistake { line, message: "`{name}` isn't declared" }
+  :length(Formula.variable(declaration.variable))
+}
+
+fn add(left: Quantity, right: Quantity, line: Int) -> Quantity {
+  match (left, right) {
+    (:number(a), :number(b)) => :number(a.plus(b))
+    (:length(a), :length(b)) => :length(a.plus(b))
+    (:number(number), :length(_)) | (:length(_), :number(number)) => fail Mistake {
+      line,
+      message: "{number_text(number.abs())} has no unit, so it can't be added to or taken from a length",
+    }
+  }
+}
+
+fn multiply(left: Quantity, right: Quantity, line: Int) -> Quantity {
+  match (left, right) {
+    (:number(a), :number(b)) => :number(a.times(b))
+    (:number(factor), :length(length)) | (:length(length), :number(factor)) =>
+      :length(length.times(factor))
+    (:length(_), :length(_)) => fail Mistake {
+      line,
+      message: "can't multiply a length by a length",
+    }
+  }
+}
+
+fn invert(divisor: Quantity, line: Int) -> Quantity {
+  :number(number) = divisor else fail Mistake { line, message: "can't divide by a length" }
+  if number.is_zero() { fail Mistake { line, message: "can't divide by zero" } }
+  :number(Fraction.of(1).over(number))
+}
