@@ -1,14 +1,6 @@
 import random
+import ./equations { equation_of }
 import ./matrices { Sample, agreeing, can_all_hold, row_for, settles, unknown_count }
-
-fn equation_of(row: [Int]) -> Formula {
-  var sum = Formula.fixed(Fraction.of(0))
-  for index, times in row {
-    sum = sum.plus(Formula.variable(index).times(Fraction.of(times)))
-  }
-
-  sum
-}
 
 fn solve_rows(rows: [List<Int>]) -> Solution {
   solve(rows.map(row => equation_of(row)), unknown_count)
