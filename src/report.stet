@@ -1,0 +1,102 @@
+// Works a plan out, and writes what the user reads. Nothing here uses a port.
+import unicode
+import ./design { Design, design_of }
+import ./findings { Findings, findings_of }
+import ./formula { Formula }
+import ./fraction { Fraction }
+import ./parser { parse }
+import ./rounding { Rounding }
+import ./solver { solve }
+import ./syntax { Plan }
+
+// A plan is finished if everything in it is known, and nothing is wrong.
+pub data Report { text: Text, is_finished: Bool }
+
+type Writer { plan: Plan, design: Design, findings: Findings, rounding: Rounding }
+
+pub fn report_on(text: Str) -> Report {
+  plan = parse(text)
+  design = design_of(plan)
+  equations = design.equations.map(equation => equation.difference)
+  findings = findings_of(solve(equations, design.variables.size - 1), equations.size)
+  is_finished =
+    findings.conflicts.is_empty() and findings.statuses.all(status => status is :known(_))
+
+  var writer = Writer { rounding: Rounding(plan.tape), plan, design, findings }
+  sections = [writer.lengths(), writer.footnotes(), writer.free_lengths()]
+  Report { text: sections.filter(each => not each.is_empty()).join("\n"), is_finished }
+}
+
+fn Writer.lengths(edit self) -> Text {
+  var rows = List<List<Text>>()
+  for variable in 1..@design.variables.size {
+    name = @design.variables[variable]
+    match @findings.statuses[variable] {
+      :known(length) => rows.push([name, @rounding.show(length)])
+      :disputed => rows.push([name, "in dispute"])
+      :free | :tied(_) => {}
+    }
+  }
+
+  section("Lengths", rows)
+}
+
+fn Writer.footnotes(self) -> Text {
+  section("Rounded to the nearest {@plan.tape.text(@plan.tape.step)}", @rounding.footnote_rows())
+}
+
+fn Writer.free_lengths(self) -> Text {
+  var rows = List<List<Text>>()
+  for variable, status in @findings.statuses {
+    name = @design.variables[variable]
+    match status {
+      :free => rows.push([name, "could be anything"])
+      :tied(formula) => rows.push([name, "= {@formula_text(formula)}"])
+      :known(_) | :disputed => {}
+    }
+  }
+
+  missing = @findings.statuses.count(status => status is :free)
+  section("Still free, for want of {missing.with_noun("equation", "equations")}", rows)
+}
+
+// Writes a formula exactly, as it could be typed in a plan. What's added comes first.
+fn Writer.formula_text(self, formula: Formula) -> Text {
+  var terms = formula.multiples().map(((variable, times)) => {
+    (times.sign() < 0, multiple_text(times.abs(), @design.variables[variable]))
+  })
+
+  fixed = formula.fixed_part()
+  if not fixed.is_zero() {
+    terms.push((fixed.sign() < 0, @plan.tape.exact_text(fixed.abs())))
+  }
+
+  terms.sort_by(term => term.0)
+
+  var text = ""
+  for index, (is_negative, term) in terms {
+    if index > 0 {
+      text.add(if is_negative { " - " } else { " + " })
+    } else if is_negative {
+      text.add("-")
+    }
+
+    text.add(term)
+  }
+
+  text
+}
+
+fn multiple_text(times: Fraction, name: Str) -> Text {
+  product = if times.numerator.to_int() == 1 { "{name}" } else { "{times.numerator} * {name}" }
+  if times.is_whole() { product } else { "{product} / {times.denominator}" }
+}
+
+// A section with no rows is left out.
+fn section(title: Str, rows: [List<Text>], alignments: [unicode.Align] = []) -> Text {
+  if rows.is_empty() { return "" }
+
+  var text = "{title}\n"
+  for line in unicode.format_table(rows, alignments).lines() { text.add("  {line}\n") }
+  text
+}
