@@ -23,7 +23,7 @@ pub fn report_on(text: Str) -> Report {
     findings.conflicts.is_empty() and findings.statuses.all(status => status is :known(_))
 
   var writer = Writer { rounding: Rounding(plan.tape), plan, design, findings }
-  sections = [writer.lengths(), writer.footnotes(), writer.free_lengths()]
+  sections = [writer.lengths(), writer.footnotes(), writer.free_lengths(), writer.conflicts()]
   Report { text: sections.filter(each => not each.is_empty()).join("\n"), is_finished }
 }
 
@@ -90,6 +90,39 @@ fn Writer.formula_text(self, formula: Formula) -> Text {
 fn multiple_text(times: Fraction, name: Str) -> Text {
   product = if times.numerator.to_int() == 1 { "{name}" } else { "{times.numerator} * {name}" }
   if times.is_whole() { product } else { "{product} / {times.denominator}" }
+}
+
+// Lists each statement that was set aside, with the earlier ones that it contradicts.
+fn Writer.conflicts(self) -> Text {
+  var rows = List<List<Text>>(), named = Set<Text>()
+  for conflict in @findings.conflicts {
+    statement = @quote(conflict.equation)
+    sources = Set.of(conflict.sources.map(source => @quote(source))).keys()
+    others = sources.filter(source => source != statement)
+    gap = @plan.tape.exact_text(conflict.gap.abs())
+    rows.push([statement])
+    rows.push([if others.is_empty() { "  is off by {gap}" } else { "  is off by {gap}, given" }])
+    for other in others { rows.push(["    {other}"]) }
+    named.extend(sources)
+  }
+
+  var unnamed = Set<Text>()
+  for equation, is_disputed in @findings.is_disputed {
+    if is_disputed and not named.has(@quote(equation)) { _ = unnamed.add(@quote(equation)) }
+  }
+
+  if not unnamed.is_empty() {
+    rows.push(["These lead to the same conflicts by another way"])
+  }
+
+  for statement in unnamed { rows.push(["    {statement}"]) }
+  section("Conflicts", rows)
+}
+
+// Returns the line that an equation came from.
+fn Writer.quote(self, equation: Size) -> Text {
+  line = @design.equations[equation].line
+  "line {line}: {@plan.lines[line - 1]}"
 }
 
 // A section with no rows is left out.

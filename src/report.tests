@@ -43,3 +43,43 @@ test "what's free is listed, with what follows from it" {
     "back = -depth",
   ]
 }
+
+test "a conflict names its statements, and spoils just the lengths that rest on them" {
+  plan = """
+    let ply = 18mm
+    let depth = 12in
+    let width = 30in
+    let inside = width - 2 * ply
+    inside = 28 1/2in  # from when the ply was 3/4in
+    """
+  expect not report_on(plan).is_finished
+  expect rows_of(plan, "Lengths")
+    == ["ply in dispute", "depth 12in", "width in dispute", "inside in dispute"]
+  expect rows_of(plan, "Conflicts") == [
+    "line 5: inside = 28 1/2in",
+    "is off by 2.1mm, given",
+    "line 1: let ply = 18mm",
+    "line 3: let width = 30in",
+    "line 4: let inside = width - 2 * ply",
+  ]
+}
+
+test "a line can conflict with itself, and by any amount" {
+  expect rows_of("let a = a + 0.0000000001mm", "Conflicts")
+    == ["line 1: let a = a + 0.0000000001mm", "is off by 0.0000000001mm"]
+}
+
+test "saying the same thing twice is no conflict" {
+  expect report_on("let a = 1in\na = 25.4mm\n12 * a = 1ft").is_finished
+}
+
+test "statements that repeat a disputed one are named too" {
+  expect rows_of("let a = 1mm\nlet b = 1mm\na = b\na = 2mm", "Conflicts") == [
+    "line 4: a = 2mm",
+    "is off by 1mm, given",
+    "line 1: let a = 1mm",
+    "These lead to the same conflicts by another way",
+    "line 2: let b = 1mm",
+    "line 3: a = b",
+  ]
+}
