@@ -1,12 +1,21 @@
 // Turns a plan's statements into numbered unknowns and equations between them.
+import big { Integer }
 import ./formula { Formula }
 import ./names { Names }
-import ./syntax { Expression, Plan }
+import ./syntax { Expression, Plan, axes }
 
+// `variables` has the names of the solver's variables: the millimeter, then the lengths that were
+// declared with `let`, and then the parts' sizes. In that order, a size that's still free is
+// described in terms of the user's own lengths, and not the other way around.
 pub data Design {
-  variables: List<Text>,  // These are the solver's variables' names, starting with the millimeter.
+  variables: List<Text>,
+  length_count: Size = 0,
+  parts: List<Part> = [],
   equations: List<Equation> = [],
 }
+
+// Its sizes are the variables from `first_variable` on, one for each axis.
+pub data Part { name: Text, count: Integer, first_variable: Size }
 
 // `difference` is the left side minus the right.
 pub data Equation { line: Int, difference: Formula }
@@ -15,17 +24,38 @@ pub data Equation { line: Int, difference: Formula }
 pub fn design_of(plan: Plan) -> Design {
   var design = Design { variables: ["mm"] }, names = Names()
   for statement in plan.statements {
-    if statement.kind is :unknown(name) {
-      names.declare(name, statement.line, design.variables.size)
-      design.variables.push(name)
+    if statement.kind is :unknown(name) { design.add_variable(name, statement.line, edit names) }
+  }
+
+  design.length_count = design.variables.size - 1
+  for statement in plan.statements {
+    if statement.kind is :part(name, _) {
+      names.declare(name, statement.line, :part)
+      for axis in axes {
+        design.add_variable("{name}.{axis}", statement.line, edit names)
+      }
     }
   }
 
   for statement in plan.statements {
-    if statement.kind is :equation(sides) { design.equate(sides, statement.line, names) }
+    match statement.kind {
+      :equation(sides) => design.equate(sides, statement.line, names)
+      :part(name, count) => design.add_part(name, names.count_of(count, statement.line))
+      :unknown(_) => {}
+    }
   }
 
   design
+}
+
+fn Design.add_variable(edit self, name: Str, line: Int, edit names: Names) {
+  names.declare(name, line, :unknown(@variables.size))
+  @variables.push(name)
+}
+
+fn Design.add_part(edit self, name: Str, take count: Integer) {
+  first_variable = 1 + @length_count + axes.size * @parts.size
+  @parts.push(Part { name, count, first_variable })
 }
 
 fn Design.equate(edit self, sides: [Expression], line: Int, names: Names) {

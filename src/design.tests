@@ -38,3 +38,13 @@ test "an equation has to be linear" {
   expect complaint("let a = 1in / a") == "1: can't divide by a length"
   expect complaint("let a = 1in / (2 - 2)") == "1: can't divide by zero"
 }
+
+test "a part needs three sizes and a proper count" {
+  expect complaint("part a: 1in by 1in")
+    == "1: expected `by` and a thickness, but found the end of the line"
+  expect complaint("part a: {each("0", "-1", "1.5", "2in")} of ? by ? by ?")
+    == "1: a count has to be a whole number, and at least 1"
+  expect complaint("part a: ? by ? by a")
+    == "1: `a` is a part. Name one of its sizes, such as `a.width`"
+  expect complaint("let a\npart a: ? by ? by ?") == "2: `a` is also declared on line 1"
+}

@@ -7,7 +7,7 @@ fn with_tool(scene: fn()) {
 
 test "a plan is read from a file or from standard input" with scenarios {
   with_tool(() => {
-    expected = CommandResult { stdout: "Lengths\n  a  5mm\n" }
+    expected = CommandResult { stdout: "Cut list\n  nothing to cut yet\n\nLengths\n  a  5mm\n" }
     expect run_command("box.plan") == expected
     expect run_command("", input: "let a = 5mm") == expected
     expect run_command("-", input: "let a = 5mm") == expected
@@ -18,6 +18,7 @@ test "a plan is read from a file or from standard input" with scenarios {
 test "an unfinished plan exits with 1" with scenarios {
   with_tool(() => {
     expect run_command("", input: "let a").exit_code == 1
+    expect run_command("", input: "part a: 0 by 1mm by 1mm").exit_code == 1
     expect run_command("", input: "1mm = 2mm").exit_code == 1
   })
 }

@@ -1,5 +1,6 @@
 // What each name stands for, and what an expression comes to. Lengths and plain numbers are kept
 // apart, which catches a missing unit, and keeps every equation linear.
+import big { Integer }
 import ./formula { Formula }
 import ./fraction { Fraction }
 import ./syntax { Expression, Mistake }
@@ -7,18 +8,20 @@ import ./tape { number_text }
 
 type Quantity = number(Fraction) | length(Formula)
 
-data Declaration { line: Int, variable: Size }
+pub type Meaning = unknown(variable: Size) | part
+
+data Declaration { line: Int, meaning: Meaning }
 
 pub type Names { declarations: Map<Text, Declaration> = Map() }
 
 pub fn Names.new() -> Names { Names {} }
 
-pub fn Names.declare(edit self, name: Str, line: Int, variable: Size) {
+pub fn Names.declare(edit self, name: Str, line: Int, take meaning: Meaning) {
   if @declarations.get(name) is some(other) {
     fail Mistake { line, message: "`{name}` is also declared on line {other.line}" }
   }
 
-  @declarations[name] = Declaration { line, variable }
+  @declarations[name] = Declaration { line, meaning }
 }
 
 // A plain 0 will do for a length, since it's the same in any unit.
@@ -31,6 +34,14 @@ pub fn Names.length_of(self, expression: Expression, line: Int) -> Formula {
       message: "expected a length, but {number_text(number)} has no unit",
     }
   }
+}
+
+pub fn Names.count_of(self, expression: Expression, line: Int) -> Integer {
+  if @evaluate(expression, line) is :number(count) and count.is_whole() and count.sign() > 0 {
+    return count.numerator
+  }
+
+  fail Mistake { line, message: "a count has to be a whole number, and at least 1" }
 }
 
 fn Names.evaluate(self, expression: Expression, line: Int) -> Quantity {
@@ -56,7 +67,13 @@ fn Names.evaluate(self, expression: Expression, line: Int) -> Quantity {
 fn Names.look_up(self, name: Str, line: Int) -> Quantity {
   declaration = @declarations.get(name)
     else fail Mistake { line, message: "`{name}` isn't declared" }
-  :length(Formula.variable(declaration.variable))
+  match declaration.meaning {
+    :unknown(variable) => :length(Formula.variable(variable))
+    :part => fail Mistake {
+      line,
+      message: "`{name}` is a part. Name one of its sizes, such as `{name}.width`",
+    }
+  }
 }
 
 fn add(left: Quantity, right: Quantity, line: Int) -> Quantity {

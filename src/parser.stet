@@ -1,6 +1,7 @@
 // Turns a plan's text into statements. Each one takes a single line.
+import ./fraction { Fraction }
 import ./line_reader { LineReader }
-import ./syntax { Expression, Kind, Mistake, Plan, Statement }
+import ./syntax { Expression, Kind, Mistake, Plan, Statement, axes }
 import ./tape { Tape }
 
 type Parser { statements: List<Statement> = [], tape: Tape? = none }
@@ -27,6 +28,8 @@ pub fn parse(text: Str) -> Plan {
 fn Parser.read_line(edit self, edit reader: LineReader) {
   if reader.eat_keyword("let") {
     @read_unknowns(edit reader)
+  } else if reader.eat_keyword("part") {
+    @read_part(edit reader)
   } else if reader.eat_keyword("tape") {
     if @tape is not none { fail reader.mistake("the plan already has a tape") }
     @tape = read_tape(edit reader)
@@ -47,6 +50,29 @@ fn Parser.read_unknowns(edit self, edit reader: LineReader) {
     if reader.eat("=") { @read_equation(edit reader, :name(name)) }
     if not reader.eat(",") { return }
   }
+}
+
+// part side: 2 of height by ? by ply
+fn Parser.read_part(edit self, edit reader: LineReader) {
+  name = reader.name()
+  reader.need(":")
+  @add(reader.line_number, :part(name, read_count(edit reader)))
+  for index, axis in axes {
+    if index > 0 and not reader.eat_keyword("by") { fail reader.expected("`by` and a {axis}") }
+    if reader.eat("?") { continue }
+    @add(reader.line_number, :equation([:name("{name}.{axis}"), reader.expression()]))
+  }
+}
+
+// Reads a count such as `2 of`. If there's none, the count is 1.
+fn read_count(edit reader: LineReader) -> Expression {
+  var ahead = reader
+  if ahead.eat("?") { return :number(Fraction.of(1)) }
+
+  count = ahead.expression()
+  if not ahead.eat_keyword("of") { return :number(Fraction.of(1)) }
+  reader = ahead
+  count
 }
 
 // Reads what follows the first `=` in a chain such as `a = b = c`.

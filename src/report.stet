@@ -1,13 +1,14 @@
 // Works a plan out, and writes what the user reads. Nothing here uses a port.
 import unicode
-import ./design { Design, design_of }
-import ./findings { Findings, findings_of }
+import ./blank { Blank }
+import ./design { Design, Part, design_of }
+import ./findings { Findings, Status, findings_of }
 import ./formula { Formula }
 import ./fraction { Fraction }
 import ./parser { parse }
 import ./rounding { Rounding }
 import ./solver { solve }
-import ./syntax { Plan }
+import ./syntax { Plan, axes }
 
 // A plan is finished if everything in it is known, and nothing is wrong.
 pub data Report { text: Text, is_finished: Bool }
@@ -19,17 +20,70 @@ pub fn report_on(text: Str) -> Report {
   design = design_of(plan)
   equations = design.equations.map(equation => equation.difference)
   findings = findings_of(solve(equations, design.variables.size - 1), equations.size)
-  is_finished =
-    findings.conflicts.is_empty() and findings.statuses.all(status => status is :known(_))
-
   var writer = Writer { rounding: Rounding(plan.tape), plan, design, findings }
-  sections = [writer.lengths(), writer.footnotes(), writer.free_lengths(), writer.conflicts()]
-  Report { text: sections.filter(each => not each.is_empty()).join("\n"), is_finished }
+  sections = [
+    writer.cut_list(),
+    writer.lengths(),
+    writer.footnotes(),
+    writer.held_parts(),
+    writer.free_lengths(),
+    writer.conflicts(),
+  ]
+  Report {
+    text: sections.filter(each => not each.is_empty()).join("\n"),
+    is_finished: writer.is_finished(),
+  }
+}
+
+fn Writer.is_finished(self) -> Bool {
+  @findings.conflicts.is_empty()
+    and @findings.statuses.all(status => status is :known(_))
+    and @design.parts.all(part => Blank.of(@sizes_of(part)) is not none)
+}
+
+fn Writer.sizes_of(self, part: Part) -> List<Status> {
+  copy @findings.statuses[part.first_variable..part.first_variable + axes.size]
+}
+
+fn Writer.cut_list(edit self) -> Text {
+  var rows: List<List<Text>> = [["Qty", "Part", "Length", "Width", "Thickness"]]
+  for part in @design.parts {
+    blank = Blank.of(@sizes_of(part)) else continue
+    var row: List<Text> = ["{part.count}", part.name]
+    for size in blank.sizes { row.push(@rounding.show(size)) }
+    rows.push(row)
+  }
+
+  if rows.size == 1 { return section("Cut list", [["nothing to cut yet"]]) }
+  section("Cut list", rows, [:right])
+}
+
+// Says why each of the other parts isn't on the cut list.
+fn Writer.held_parts(self) -> Text {
+  var rows = List<List<Text>>()
+  for part in @design.parts {
+    var reasons = List<Text>(), is_refused = false
+    for at, status in @sizes_of(part) {
+      match status {
+        :known(size) => if size.sign() <= 0 {
+          reasons.push("{axes[at]} comes to {@plan.tape.exact_text(size)}")
+          is_refused = true
+        }
+        :free | :tied(_) => reasons.push("{axes[at]} is still free")
+        :disputed => reasons.push("{axes[at]} is in dispute")
+      }
+    }
+
+    verdict: Text = if is_refused { "refused" } else { "waiting" }
+    if not reasons.is_empty() { rows.push([part.name, verdict, reasons.join(", ")]) }
+  }
+
+  section("Not on the cut list", rows)
 }
 
 fn Writer.lengths(edit self) -> Text {
   var rows = List<List<Text>>()
-  for variable in 1..@design.variables.size {
+  for variable in 1..=@design.length_count {
     name = @design.variables[variable]
     match @findings.statuses[variable] {
       :known(length) => rows.push([name, @rounding.show(length)])

@@ -7,12 +7,19 @@ fn rows_of(plan: Str, title: Str) -> List<Text> {
 
 test "equal gaps are solved for, and their rounding is shown" {
   plan = """
+    part side: 2 of height by 1ft by ply
+    part divider: gap by side.width by 1/2in
     3 * gap + 4 * ply = height
     let height = 36in, ply = 18mm, gap
     """
   expect report_on(plan) == Report {
     is_finished: true,
     text: """
+      Cut list
+        Qty  Part     Length         Width  Thickness
+          2  side     36in           12in   11/16in [1]
+          1  divider  11 1/16in [2]  12in   1/2in
+
       Lengths
         height  36in
         ply     11/16in [1]
@@ -82,4 +89,44 @@ test "statements that repeat a disputed one are named too" {
     "line 2: let b = 1mm",
     "line 3: a = b",
   ]
+}
+
+test "a part is cut as soon as its own sizes are known" {
+  plan = """
+    let height = 700mm, depth
+    part back: height by ? by 6mm
+    part side: 2 of height by depth by ?
+    back.width = 500mm
+    """
+  expect rows_of(plan, "Cut list")[1..] == ["1 back 700mm 500mm 6mm"]
+  expect rows_of(plan, "Not on the cut list")
+    == ["side waiting width is still free, thickness is still free"]
+  expect rows_of(plan, "Still free")
+    == ["depth could be anything", "side.width = depth", "side.thickness could be anything"]
+}
+
+test "a part with a zero or negative size is refused, on any axis" {
+  size = each("0mm", "-0.001mm", "-40mm")
+  at = each(0..3)
+  var sizes: List<Text> = ["9mm", "9mm", "9mm"]
+  sizes[at] = size
+  plan = "part a: {sizes.join(" by ")}"
+  expect not report_on(plan).is_finished
+  expect rows_of(plan, "Cut list") == ["nothing to cut yet"]
+  expect rows_of(plan, "Not on the cut list") == ["a refused {axes[at]} comes to {size}"]
+}
+
+test "a part is refused even while another of its sizes is free" {
+  expect rows_of("part a: ? by 1in - 2in by 1in", "Not on the cut list")
+    == ["a refused length is still free, width comes to -1in"]
+}
+
+test "a length that isn't a part's may be zero or negative" {
+  expect report_on("let overhang = -3mm, reveal = 0").is_finished
+}
+
+test "a conflict holds back only the parts that rest on it" {
+  plan = "part a: 1mm by 2mm by 3mm\npart b: 4mm by a.width by 6mm\na.length = 9mm"
+  expect rows_of(plan, "Cut list")[1..] == ["1 b 4mm 2mm 6mm"]
+  expect rows_of(plan, "Not on the cut list") == ["a waiting length is in dispute"]
 }

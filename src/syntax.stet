@@ -11,7 +11,13 @@ pub data Plan {
 // One line may make several of these. `let a = 1in` is a declaration and an equation.
 pub data Statement { line: Int, kind: Kind }
 
-pub type Kind = unknown(name: Text) | equation(sides: List<Expression>)
+pub type Kind =
+  | unknown(name: Text)
+  | equation(sides: List<Expression>)
+  | part(name: Text, count: Expression)
+
+// A part has an unknown for each of these, such as `side.width`.
+pub const axes: List<Text> = ["length", "width", "thickness"]
 
 // Why a plan can't be read.
 pub data Mistake { line: Int, message: Text }
