@@ -2,7 +2,7 @@
 import big { Integer }
 import ./formula { Formula }
 import ./names { Names }
-import ./syntax { Expression, Plan, axes }
+import ./syntax { Expression, Mistake, Plan, Statement, axes }
 
 // `variables` has the names of the solver's variables: the millimeter, then the lengths that were
 // declared with `let`, and then the parts' sizes. In that order, a size that's still free is
@@ -24,7 +24,11 @@ pub data Equation { line: Int, difference: Formula }
 pub fn design_of(plan: Plan) -> Design {
   var design = Design { variables: ["mm"] }, names = Names()
   for statement in plan.statements {
-    if statement.kind is :unknown(name) { design.add_variable(name, statement.line, edit names) }
+    match statement.kind {
+      :unknown(name) => design.add_variable(name, statement.line, edit names)
+      :number(name, value) => names.declare(name, statement.line, :number(value))
+      :equation(_) | :part(_, _) => {}
+    }
   }
 
   design.length_count = design.variables.size - 1
@@ -38,14 +42,21 @@ pub fn design_of(plan: Plan) -> Design {
   }
 
   for statement in plan.statements {
-    match statement.kind {
-      :equation(sides) => design.equate(sides, statement.line, names)
-      :part(name, count) => design.add_part(name, names.count_of(count, statement.line))
-      :unknown(_) => {}
+    design.carry_out(statement, edit names) catch TooDeep {} {
+      fail Mistake { line: statement.line, message: "this is nested too deeply" }
     }
   }
 
   design
+}
+
+fn Design.carry_out(edit self, statement: Statement, edit names: Names) {
+  match statement.kind {
+    :equation(sides) => @equate(sides, statement.line, edit names)
+    :part(name, count) => @add_part(name, names.count_of(count, statement.line))
+    :number(name, _) => names.check(name, statement.line)
+    :unknown(_) => {}
+  }
 }
 
 fn Design.add_variable(edit self, name: Str, line: Int, edit names: Names) {
@@ -58,7 +69,7 @@ fn Design.add_part(edit self, name: Str, take count: Integer) {
   @parts.push(Part { name, count, first_variable })
 }
 
-fn Design.equate(edit self, sides: [Expression], line: Int, names: Names) {
+fn Design.equate(edit self, sides: [Expression], line: Int, edit names: Names) {
   lengths = sides.map(side => names.length_of(side, line))
   for at in 1..lengths.size {
     @equations.push(Equation { line, difference: lengths[at - 1].minus(lengths[at]) })

@@ -48,3 +48,24 @@ test "a part needs three sizes and a proper count" {
     == "1: `a` is a part. Name one of its sizes, such as `a.width`"
   expect complaint("let a\npart a: ? by ? by ?") == "2: `a` is also declared on line 1"
 }
+
+test "numbers can be defined in any order, and used as factors and counts" {
+  design = design_of(parse("""
+    let gap = 100mm / gaps
+    number gaps = shelves + 1
+    part shelf: shelves of ? by ? by ?
+    number shelves = 3
+    """))
+  expect design.equations[0].difference == Formula.variable(1).minus(Formula.fixed(Fraction.of(25)))
+  expect design.parts[0].count.to_int() == 3
+}
+
+test "a number's definition is checked, even if it's never used" {
+  expect complaint("number a = b\nnumber b = a + 1") == "1: `a` is defined in terms of itself"
+  expect complaint("number a = 2in") == "1: `a` is a length, so declare it with `let`"
+}
+
+test "a very long chain of definitions is refused, and doesn't crash" {
+  chain = List.filled_by(6000, n => "number n{n} = n{n + 1}").join("\n")
+  expect complaint("{chain}\nnumber n6000 = 1") == "1: this is nested too deeply"
+}

@@ -8,11 +8,16 @@ import ./tape { number_text }
 
 type Quantity = number(Fraction) | length(Formula)
 
-pub type Meaning = unknown(variable: Size) | part
+pub type Meaning = unknown(variable: Size) | number(Expression) | part
 
 data Declaration { line: Int, meaning: Meaning }
 
-pub type Names { declarations: Map<Text, Declaration> = Map() }
+pub type Names {
+  declarations: Map<Text, Declaration> = Map(),
+  // A definition is worked out when it's first needed, so their order doesn't matter. While that's
+  // under way, its value here is none.
+  values: Map<Text, Quantity?> = Map(),
+}
 
 pub fn Names.new() -> Names { Names {} }
 
@@ -25,7 +30,7 @@ pub fn Names.declare(edit self, name: Str, line: Int, take meaning: Meaning) {
 }
 
 // A plain 0 will do for a length, since it's the same in any unit.
-pub fn Names.length_of(self, expression: Expression, line: Int) -> Formula {
+pub fn Names.length_of(edit self, expression: Expression, line: Int) -> Formula {
   match @evaluate(expression, line) {
     :length(formula) => formula
     :number(number) if number.is_zero() => Formula.fixed(number)
@@ -36,7 +41,7 @@ pub fn Names.length_of(self, expression: Expression, line: Int) -> Formula {
   }
 }
 
-pub fn Names.count_of(self, expression: Expression, line: Int) -> Integer {
+pub fn Names.count_of(edit self, expression: Expression, line: Int) -> Integer {
   if @evaluate(expression, line) is :number(count) and count.is_whole() and count.sign() > 0 {
     return count.numerator
   }
@@ -44,7 +49,12 @@ pub fn Names.count_of(self, expression: Expression, line: Int) -> Integer {
   fail Mistake { line, message: "a count has to be a whole number, and at least 1" }
 }
 
-fn Names.evaluate(self, expression: Expression, line: Int) -> Quantity {
+// Reports a mistake in a name's definition, even if nothing uses it.
+pub fn Names.check(edit self, name: Str, line: Int) { _ = @look_up(name, line) }
+
+fn Names.evaluate(edit self, expression: Expression, line: Int) -> Quantity {
+  max_depth 4000  // This keeps the stack from overflowing.
+
   match expression {
     :number(number) => :number(number)
     :length(length) => :length(Formula.fixed(length))
@@ -64,16 +74,38 @@ fn Names.evaluate(self, expression: Expression, line: Int) -> Quantity {
   }
 }
 
-fn Names.look_up(self, name: Str, line: Int) -> Quantity {
+fn Names.look_up(edit self, name: Str, line: Int) -> Quantity {
   declaration = @declarations.get(name)
     else fail Mistake { line, message: "`{name}` isn't declared" }
   match declaration.meaning {
     :unknown(variable) => :length(Formula.variable(variable))
+    :number(expression) => {
+      value = @defined_value(name, expression, declaration.line)
+      if value is :length(_) {
+        fail Mistake {
+          line: declaration.line,
+          message: "`{name}` is a length, so declare it with `let`",
+        }
+      }
+
+      value
+    }
     :part => fail Mistake {
       line,
       message: "`{name}` is a part. Name one of its sizes, such as `{name}.width`",
     }
   }
+}
+
+fn Names.defined_value(edit self, name: Str, expression: Expression, line: Int) -> Quantity {
+  if @values.get(name) is some(started) {
+    return started else fail Mistake { line, message: "`{name}` is defined in terms of itself" }
+  }
+
+  @values[name] = none
+  value = @evaluate(expression, line)
+  @values[name] = value
+  value
 }
 
 fn add(left: Quantity, right: Quantity, line: Int) -> Quantity {

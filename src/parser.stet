@@ -28,6 +28,10 @@ pub fn parse(text: Str) -> Plan {
 fn Parser.read_line(edit self, edit reader: LineReader) {
   if reader.eat_keyword("let") {
     @read_unknowns(edit reader)
+  } else if reader.eat_keyword("number") {
+    name = reader.name()
+    reader.need("=")
+    @add(reader.line_number, :number(name, reader.expression()))
   } else if reader.eat_keyword("part") {
     @read_part(edit reader)
   } else if reader.eat_keyword("tape") {

@@ -13,6 +13,7 @@ pub data Statement { line: Int, kind: Kind }
 
 pub type Kind =
   | unknown(name: Text)
+  | number(name: Text, value: Expression)
   | equation(sides: List<Expression>)
   | part(name: Text, count: Expression)
 
