@@ -69,3 +69,31 @@ test "a very long chain of definitions is refused, and doesn't crash" {
   chain = List.filled_by(6000, n => "number n{n} = n{n + 1}").join("\n")
   expect complaint("{chain}\nnumber n6000 = 1") == "1: this is nested too deeply"
 }
+
+test "an assembly has to be closed, defined once, and used properly" {
+  expect complaint("assembly a \{\nlet b") == "1: `a` has no closing `}`"
+  expect complaint("assembly a \{\nassembly b \{") == "2: `a` needs its closing `}` before this"
+  expect complaint("assembly a \{\n}\nassembly a \{\n}") == "3: `a` is also defined on line 1"
+  expect complaint("assembly a(b, b) \{\n}") == "1: two parameters have the same name"
+  expect complaint("use x: a") == "1: there's no assembly called `a`"
+  expect complaint("assembly a(b) \{\n}\nuse x: a()") == "3: `a` takes 1 argument, not 0"
+  expect complaint("assembly a(b) \{\n}\nuse x: a(c)") == "3: `c` isn't declared"
+  expect complaint("assembly a(b) \{\n}\nuse x: a(x.b)") == "3: `x.b` is defined in terms of itself"
+  expect complaint("assembly a \{\nuse y: a\n}\nuse x: a") == "2: `a` can't contain itself (in `x`)"
+  expect complaint("assembly a(b) \{\nlet b\n}\nuse x: a(1in)")
+    == "2: `b` is also declared on line 4 (in `x`)"
+}
+
+test "an assembly can't see the names of one that uses it" {
+  expect complaint("""
+    assembly inner \{
+      gap = 1mm
+    }
+    assembly outer \{
+      let gap
+      use a: inner
+    }
+    use b: outer
+    """)
+    == "2: `gap` isn't declared (in `b.a`)"
+}

@@ -3,16 +3,17 @@
 import big { Integer }
 import ./formula { Formula }
 import ./fraction { Fraction }
-import ./syntax { Expression, Mistake }
+import ./syntax { Expression, Place }
 import ./tape { number_text }
 
 type Quantity = number(Fraction) | length(Formula)
 
-pub type Meaning = unknown(variable: Size) | number(Expression) | part
+pub type Meaning = unknown(variable: Size) | number(Expression) | argument(Expression) | part | use
 
-data Declaration { line: Int, meaning: Meaning }
+data Declaration { place: Place, meaning: Meaning }
 
 pub type Names {
+  pub readonly variables: List<Text> = ["mm"],
   declarations: Map<Text, Declaration> = Map(),
   // A definition is worked out when it's first needed, so their order doesn't matter. While that's
   // under way, its value here is none.
@@ -21,118 +22,134 @@ pub type Names {
 
 pub fn Names.new() -> Names { Names {} }
 
-pub fn Names.declare(edit self, name: Str, line: Int, take meaning: Meaning) {
-  if @declarations.get(name) is some(other) {
-    fail Mistake { line, message: "`{name}` is also declared on line {other.line}" }
+pub fn Names.declare(edit self, name: Str, place: Place, take meaning: Meaning) {
+  full_name = place.qualify(name)
+  if @declarations.get(full_name) is some(other) {
+    fail place.mistake("`{name}` is also declared on line {other.place.line}")
   }
 
-  @declarations[name] = Declaration { line, meaning }
+  @declarations[full_name] = Declaration { place, meaning }
+}
+
+pub fn Names.declare_unknown(edit self, name: Str, place: Place) {
+  @declare(name, place, :unknown(@variables.size))
+  @variables.push(place.qualify(name))
 }
 
 // A plain 0 will do for a length, since it's the same in any unit.
-pub fn Names.length_of(edit self, expression: Expression, line: Int) -> Formula {
-  match @evaluate(expression, line) {
+pub fn Names.length_of(edit self, expression: Expression, place: Place) -> Formula {
+  match @evaluate(expression, place) {
     :length(formula) => formula
     :number(number) if number.is_zero() => Formula.fixed(number)
-    :number(number) => fail Mistake {
-      line,
-      message: "expected a length, but {number_text(number)} has no unit",
-    }
+    :number(number) =>
+      fail place.mistake("expected a length, but {number_text(number)} has no unit")
   }
 }
 
-pub fn Names.count_of(edit self, expression: Expression, line: Int) -> Integer {
-  if @evaluate(expression, line) is :number(count) and count.is_whole() and count.sign() > 0 {
+pub fn Names.count_of(edit self, expression: Expression, place: Place) -> Integer {
+  if @evaluate(expression, place) is :number(count) and count.is_whole() and count.sign() > 0 {
     return count.numerator
   }
 
-  fail Mistake { line, message: "a count has to be a whole number, and at least 1" }
+  fail place.mistake("a count has to be a whole number, and at least 1")
 }
 
-// Reports a mistake in a name's definition, even if nothing uses it.
-pub fn Names.check(edit self, name: Str, line: Int) { _ = @look_up(name, line) }
+// This also reports a mistake in the name's definition, even if nothing uses it.
+pub fn Names.is_length(edit self, name: Str, place: Place) -> Bool {
+  @look_up(name, place) is :length(_)
+}
 
-fn Names.evaluate(edit self, expression: Expression, line: Int) -> Quantity {
+fn Names.evaluate(edit self, expression: Expression, place: Place) -> Quantity {
   max_depth 4000  // This keeps the stack from overflowing.
 
   match expression {
     :number(number) => :number(number)
     :length(length) => :length(Formula.fixed(length))
-    :name(name) => @look_up(name, line)
-    :negated(inner) => multiply(:number(Fraction.of(-1)), @evaluate(inner, line), line)
-    :reciprocal(inner) => invert(@evaluate(inner, line), line)
+    :name(name) => @look_up(name, place)
+    :negated(inner) => multiply(:number(Fraction.of(-1)), @evaluate(inner, place), place)
+    :reciprocal(inner) => invert(@evaluate(inner, place), place)
     :sum(terms) => {
-      var sum = @evaluate(terms[0], line)
-      for term in terms[1..] { sum = add(sum, @evaluate(term, line), line) }
+      var sum = @evaluate(terms[0], place)
+      for term in terms[1..] { sum = add(sum, @evaluate(term, place), place) }
       sum
     }
     :product(factors) => {
-      var product = @evaluate(factors[0], line)
-      for factor in factors[1..] { product = multiply(product, @evaluate(factor, line), line) }
+      var product = @evaluate(factors[0], place)
+      for factor in factors[1..] { product = multiply(product, @evaluate(factor, place), place) }
       product
     }
   }
 }
 
-fn Names.look_up(edit self, name: Str, line: Int) -> Quantity {
-  declaration = @declarations.get(name)
-    else fail Mistake { line, message: "`{name}` isn't declared" }
+// An assembly's own names come first, and then those at the top of the plan. It never sees those of
+// another assembly that uses it.
+fn Names.full_name(self, name: Str, place: Place) -> Text {
+  is_local = @declarations.has(place.qualify(name.cut('.').0))
+  if is_local { place.qualify(name) } else { name }
+}
+
+fn Names.look_up(edit self, written: Str, place: Place) -> Quantity {
+  name = @full_name(written, place)
+  declaration = @declarations.get(name) else fail place.mistake("`{written}` isn't declared")
   match declaration.meaning {
     :unknown(variable) => :length(Formula.variable(variable))
     :number(expression) => {
-      value = @defined_value(name, expression, declaration.line)
+      value = @defined_value(name, expression, declaration.place)
       if value is :length(_) {
-        fail Mistake {
-          line: declaration.line,
-          message: "`{name}` is a length, so declare it with `let`",
-        }
+        fail declaration.place.mistake("`{name}` is a length, so declare it with `let`")
       }
 
       value
     }
-    :part => fail Mistake {
-      line,
-      message: "`{name}` is a part. Name one of its sizes, such as `{name}.width`",
+    :argument(expression) => {
+      value = @defined_value(name, expression, declaration.place)
+      if value is :number(_) { return value }
+
+      // A length that's passed in becomes an unknown, with an equation on the line of its `use`.
+      // That way, a conflict that rests on it can name that line.
+      variable = @variables.size
+      @declarations[name].meaning = :unknown(variable)
+      @variables.push(name)
+      :length(Formula.variable(variable))
     }
+    :use => fail place.mistake("`{written}` is an assembly. Name something in it, after a dot")
+    :part =>
+      fail place.mistake("`{written}` is a part. Name one of its sizes, such as `{written}.width`")
   }
 }
 
-fn Names.defined_value(edit self, name: Str, expression: Expression, line: Int) -> Quantity {
+fn Names.defined_value(edit self, name: Str, expression: Expression, place: Place) -> Quantity {
   if @values.get(name) is some(started) {
-    return started else fail Mistake { line, message: "`{name}` is defined in terms of itself" }
+    return started else fail place.mistake("`{name}` is defined in terms of itself")
   }
 
   @values[name] = none
-  value = @evaluate(expression, line)
+  value = @evaluate(expression, place)
   @values[name] = value
   value
 }
 
-fn add(left: Quantity, right: Quantity, line: Int) -> Quantity {
+fn add(left: Quantity, right: Quantity, place: Place) -> Quantity {
   match (left, right) {
     (:number(a), :number(b)) => :number(a.plus(b))
     (:length(a), :length(b)) => :length(a.plus(b))
-    (:number(number), :length(_)) | (:length(_), :number(number)) => fail Mistake {
-      line,
-      message: "{number_text(number.abs())} has no unit, so it can't be added to or taken from a length",
-    }
+    (:number(number), :length(_)) | (:length(_), :number(number)) => fail place.mistake(
+      "{number_text(number.abs())} has no unit, so it can't be added to or taken from a length"
+    )
   }
 }
 
-fn multiply(left: Quantity, right: Quantity, line: Int) -> Quantity {
+fn multiply(left: Quantity, right: Quantity, place: Place) -> Quantity {
   match (left, right) {
     (:number(a), :number(b)) => :number(a.times(b))
     (:number(factor), :length(length)) | (:length(length), :number(factor)) =>
       :length(length.times(factor))
-    (:length(_), :length(_)) => fail Mistake {
-      line,
-      message: "can't multiply a length by a length",
-    }
+    (:length(_), :length(_)) => fail place.mistake("can't multiply a length by a length")
   }
 }
 
-fn invert(divisor: Quantity, line: Int) -> Quantity {
-  :number(number) = divisor else fail Mistake { line, message: "can't divide by a length" }
-  if number.is_zero() { fail Mistake { line, message: "can't divide by zero" } }
+fn invert(divisor: Quantity, place: Place) -> Quantity {
+  :number(number) = divisor else fail place.mistake("can't divide by a length")
+  if number.is_zero() { fail place.mistake("can't divide by zero") }
   :number(Fraction.of(1).over(number))
 }

@@ -1,10 +1,15 @@
 // Turns a plan's text into statements. Each one takes a single line.
 import ./fraction { Fraction }
 import ./line_reader { LineReader }
-import ./syntax { Expression, Kind, Mistake, Plan, Statement, axes }
+import ./syntax { Assembly, Expression, Kind, Mistake, Place, Plan, Statement, Use, axes }
 import ./tape { Tape }
 
-type Parser { statements: List<Statement> = [], tape: Tape? = none }
+type Parser {
+  statements: List<Statement> = [],
+  assemblies: Map<Text, Assembly> = Map(),
+  open_assembly: Text? = none,
+  tape: Tape? = none,
+}
 
 pub fn parse(text: Str) -> Plan {
   lines = text.trim_prefix("\u{feff}").lines().map(line => line.cut('#').0.words().list().join(" "))
@@ -21,8 +26,17 @@ pub fn parse(text: Str) -> Plan {
     if reader.saw_imperial { is_imperial = true }
   }
 
+  if parser.open_assembly is some(name) {
+    fail Mistake { line: parser.assemblies[name].line, message: "`{name}` has no closing `}`" }
+  }
+
   usual_tape = if is_imperial { Tape.sixteenths() } else { Tape.millimeters() }
-  Plan { tape: parser.tape else usual_tape, statements: parser.statements, lines }
+  Plan {
+    tape: parser.tape else usual_tape,
+    statements: parser.statements,
+    assemblies: parser.assemblies,
+    lines,
+  }
 }
 
 fn Parser.read_line(edit self, edit reader: LineReader) {
@@ -34,7 +48,14 @@ fn Parser.read_line(edit self, edit reader: LineReader) {
     @add(reader.line_number, :number(name, reader.expression()))
   } else if reader.eat_keyword("part") {
     @read_part(edit reader)
+  } else if reader.eat_keyword("use") {
+    @add(reader.line_number, :use(read_use(edit reader)))
+  } else if reader.eat_keyword("assembly") {
+    @open(edit reader)
+  } else if @open_assembly is not none and reader.eat("}") {
+    @open_assembly = none
   } else if reader.eat_keyword("tape") {
+    if @open_assembly is not none { fail reader.mistake("a tape can't be inside an assembly") }
     if @tape is not none { fail reader.mistake("the plan already has a tape") }
     @tape = read_tape(edit reader)
   } else {
@@ -44,7 +65,15 @@ fn Parser.read_line(edit self, edit reader: LineReader) {
   }
 }
 
-fn Parser.add(edit self, line: Int, take kind: Kind) { @statements.push(Statement { line, kind }) }
+fn Parser.add(edit self, line: Int, take kind: Kind) {
+  edit statements = if @open_assembly is some(name) {
+    @assemblies[name].statements
+  } else {
+    @statements
+  }
+
+  statements.push(Statement { place: Place { line }, kind })
+}
 
 // let gap, ply = 18mm
 fn Parser.read_unknowns(edit self, edit reader: LineReader) {
@@ -66,6 +95,50 @@ fn Parser.read_part(edit self, edit reader: LineReader) {
     if reader.eat("?") { continue }
     @add(reader.line_number, :equation([:name("{name}.{axis}"), reader.expression()]))
   }
+}
+
+// assembly drawer(opening, height) {
+fn Parser.open(edit self, edit reader: LineReader) {
+  if @open_assembly is some(outer) {
+    fail reader.mistake("`{outer}` needs its closing `}` before this")
+  }
+
+  name = reader.name()
+  if @assemblies.get(name) is some(other) {
+    fail reader.mistake("`{name}` is also defined on line {other.line}")
+  }
+
+  parameters = read_list(edit reader, (edit each) => each.name())
+  if Set.of(parameters).size < parameters.size {
+    fail reader.mistake("two parameters have the same name")
+  }
+
+  reader.need("\{")
+  @assemblies[name] = Assembly { line: reader.line_number, parameters }
+  @open_assembly = name
+}
+
+// use small: 2 of drawer(inside, 4in)
+fn read_use(edit reader: LineReader) -> Use {
+  name = reader.name()
+  reader.need(":")
+  count = read_count(edit reader)
+  assembly = reader.name()
+  Use { name, count, assembly, arguments: read_list(edit reader, (edit each) => each.expression()) }
+}
+
+// Reads a list in parentheses, which may be left out if it's empty.
+fn read_list<T: Owned>(
+  edit reader: LineReader,
+  read_item: fn(edit LineReader) -> T fails Mistake | TooDeep,
+) -> List<T> {
+  var items = List<T>()
+  if not reader.eat("(") or reader.eat(")") { return items }
+
+  items.push(read_item(edit reader))
+  while reader.eat(",") { items.push(read_item(edit reader)) }
+  reader.need(")")
+  items
 }
 
 // Reads a count such as `2 of`. If there's none, the count is 1.

@@ -1,4 +1,5 @@
 import ./fraction { Fraction }
+import ./syntax { Mistake }
 
 fn kinds(text: Str) -> List<Kind> { parse(text).statements.map(statement => statement.kind) }
 fn mm(length: Int) -> Expression { :length(Fraction.of(length)) }
@@ -11,7 +12,7 @@ test "`let` declares unknowns, and may equate them" {
 
 test "comments, blank lines and a Windows editor's marks are skipped" {
   plan = parse("\u{feff}# A box\r\n\r\n\tlet   a  # its width\r\n")
-  expect plan.statements == [Statement { line: 3, kind: :unknown("a") }]
+  expect plan.statements == [Statement { place: Place { line: 3 }, kind: :unknown("a") }]
   expect plan.lines == ["", "", "let a"]
 }
 

@@ -175,8 +175,9 @@ fn Writer.conflicts(self) -> Text {
 
 // Returns the line that an equation came from.
 fn Writer.quote(self, equation: Size) -> Text {
-  line = @design.equations[equation].line
-  "line {line}: {@plan.lines[line - 1]}"
+  place = @design.equations[equation].place
+  scope = if place.scope.is_empty() { "" } else { ", in {place.scope}" }
+  "line {place.line}{scope}: {@plan.lines[place.line - 1]}"
 }
 
 // A section with no rows is left out.

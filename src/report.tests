@@ -130,3 +130,47 @@ test "a conflict holds back only the parts that rest on it" {
   expect rows_of(plan, "Cut list")[1..] == ["1 b 4mm 2mm 6mm"]
   expect rows_of(plan, "Not on the cut list") == ["a waiting length is in dispute"]
 }
+
+const drawer = """
+  assembly drawer(opening) \{
+    let width
+    width + 2 * runner = opening
+    part front: width by 100mm by 12mm
+  }
+  let runner = 13mm
+  """
+
+test "each use of an assembly has its own unknowns, and is solved in either direction" {
+  plan = """
+    {drawer}
+    let width = 1m, niche
+    use wide: drawer(width)
+    use narrow: drawer(niche)
+    narrow.front.length = 200mm
+    """
+  expect rows_of(plan, "Lengths")
+    == ["runner 13mm", "width 1000mm", "niche 226mm", "wide.width 974mm", "narrow.width 200mm"]
+}
+
+test "counts multiply through nested assemblies, and an argument may be a number" {
+  plan = """
+    use pair: 2 of chest(3)
+    assembly chest(drawers) \{
+      let opening = 900mm / drawers
+      use small: drawers of drawer(opening)
+    }
+    {drawer}
+    """
+  expect rows_of(plan, "Cut list")[1..] == ["6 pair.small.front 274mm 100mm 12mm"]
+}
+
+test "a conflict says which use of an assembly it's in" {
+  plan = "{drawer}\nuse top: drawer(100mm)\ntop.width = 75mm"
+  expect rows_of(plan, "Conflicts") == [
+    "line 8: top.width = 75mm",
+    "is off by 1mm, given",
+    "line 6: let runner = 13mm",
+    "line 7: use top: drawer(100mm)",
+    "line 3, in top: width + 2 * runner = opening",
+  ]
+}

@@ -5,17 +5,39 @@ import ./tape { Tape }
 pub data Plan {
   tape: Tape,
   statements: List<Statement>,
+  assemblies: Map<Text, Assembly>,
   lines: List<Text>,  // These have no comments, and single spaces between their words.
 }
 
+pub data Assembly { line: Int, parameters: List<Text>, statements: List<Statement> = [] }
+
 // One line may make several of these. `let a = 1in` is a declaration and an equation.
-pub data Statement { line: Int, kind: Kind }
+pub data Statement { place: Place, kind: Kind }
+
+// `scope` names a use of an assembly, such as `chest.top`. It's empty outside any.
+pub data Place { line: Int, scope: Text = "" }
+
+// Returns the full name of something that's declared here.
+pub fn Place.qualify(self, name: Str) -> Text {
+  if @scope.is_empty() { name } else { "{@scope}.{name}" }
+}
+
+pub fn Place.mistake(self, message: Str) -> Mistake {
+  Mistake {
+    line: @line,
+    message: if @scope.is_empty() { message } else { "{message} (in `{@scope}`)" },
+  }
+}
 
 pub type Kind =
   | unknown(name: Text)
   | number(name: Text, value: Expression)
   | equation(sides: List<Expression>)
   | part(name: Text, count: Expression)
+  | use(Use)
+  | argument(name: Text, value: Expression)  // These are made when a use is expanded.
+
+pub data Use { name: Text, count: Expression, assembly: Text, arguments: List<Expression> }
 
 // A part has an unknown for each of these, such as `side.width`.
 pub const axes: List<Text> = ["length", "width", "thickness"]
