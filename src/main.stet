@@ -1,4 +1,4 @@
-// cutlist [FILE]
+// cutlist [--steps] [FILE]
 //
 // Reads a plan from the named file, or from standard input, and prints the report on it.
 import cli
@@ -12,7 +12,10 @@ const unreadable: u8 = 2
 const output_lost: u8 = 3
 
 // Works out a cut list from a plan's equations.
-data Options { file: cli.FileOrDash? }
+data Options {
+  file: cli.FileOrDash?,
+  steps: Bool,  // also show what each statement settled when it was met
+}
 
 Options is cli.Cli { file as "FILE" }
 
@@ -28,7 +31,7 @@ fn main() -> u8 {
   }
 
   text = bytes.utf8() else return complain(unreadable, "the plan isn't UTF-8 text")
-  report = report_on(text) catch mistake {
+  report = report_on(text, options.steps) catch mistake {
     return complain(unreadable, "line {mistake.line}: {mistake.message}")
   }
 

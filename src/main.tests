@@ -11,6 +11,8 @@ test "a plan is read from a file or from standard input" with scenarios {
     expect run_command("box.plan") == expected
     expect run_command("", input: "let a = 5mm") == expected
     expect run_command("-", input: "let a = 5mm") == expected
+    expect run_command("--steps box.plan").stdout
+      == "Steps\n  line 1: let a = 5mm\n    so a = 5mm\n\n{expected.stdout}"
     expect run_command("--help").stdout.contains("usage")
   })
 }

@@ -7,7 +7,7 @@ import ./formula { Formula }
 import ./fraction { Fraction }
 import ./parser { parse }
 import ./rounding { Rounding }
-import ./solver { solve }
+import ./solver { Solution, solve }
 import ./syntax { Plan, axes }
 
 // A plan is finished if everything in it is known, and nothing is wrong.
@@ -15,13 +15,15 @@ pub data Report { text: Text, is_finished: Bool }
 
 type Writer { plan: Plan, design: Design, findings: Findings, rounding: Rounding }
 
-pub fn report_on(text: Str) -> Report {
+pub fn report_on(text: Str, show_steps: Bool = false) -> Report {
   plan = parse(text)
   design = design_of(plan)
   equations = design.equations.map(equation => equation.difference)
-  findings = findings_of(solve(equations, design.variables.size - 1), equations.size)
+  solution = solve(equations, design.variables.size - 1)
+  findings = findings_of(solution, equations.size)
   var writer = Writer { rounding: Rounding(plan.tape), plan, design, findings }
   sections = [
+    if show_steps { writer.steps(solution) } else { "" },
     writer.cut_list(),
     writer.lengths(),
     writer.footnotes(),
@@ -43,6 +45,39 @@ fn Writer.is_finished(self) -> Bool {
 
 fn Writer.sizes_of(self, part: Part) -> List<Status> {
   copy @findings.statuses[part.first_variable..part.first_variable + axes.size]
+}
+
+// Says what each statement settled when it was met. A length is settled by the last of its sources.
+fn Writer.steps(self, solution: Solution) -> Text {
+  var events = Map<Text, List<Text>>()
+  for equation in 0..@design.equations.size { events[@quote(equation)] = [] }
+
+  for variable in 1..=@design.length_count {
+    :known(length) = @findings.statuses[variable] else continue
+    event = "{@design.variables[variable]} = {@plan.tape.exact_text(length)}"
+    events[@quote(last_source(solution, variable, 1))].push(event)
+  }
+
+  for part in @design.parts {
+    if Blank.of(@sizes_of(part)) is none { continue }
+    events[@quote(last_source(solution, part.first_variable, axes.size))].push(
+      "{part.name} can be cut"
+    )
+  }
+
+  var rows = List<List<Text>>()
+  for statement, settled in events {
+    rows.push([statement])
+    for event in settled { rows.push(["  so {event}"]) }
+  }
+
+  section("Steps", rows)
+}
+
+// Returns the last equation that some known variables rest on.
+fn last_source(solution: Solution, first_variable: Size, count: Size) -> Size {
+  answers = solution.answers[first_variable..first_variable + count]
+  answers.flat_map(answer => answer.sources).max() else panic("a known length has a source")
 }
 
 fn Writer.cut_list(edit self) -> Text {

@@ -174,3 +174,25 @@ test "a conflict says which use of an assembly it's in" {
     "line 3, in top: width + 2 * runner = opening",
   ]
 }
+
+test "the steps show each length and part as soon as it's settled" {
+  plan = """
+    let a, b
+    part lid: a by b by 6mm
+    a + b = 500mm
+    a - b = 100mm
+    a = 300mm
+    """
+  expect report_on(plan, show_steps: true).text.starts_with("""
+    Steps
+      line 2: part lid: a by b by 6mm
+      line 3: a + b = 500mm
+      line 4: a - b = 100mm
+        so a = 300mm
+        so b = 200mm
+        so lid can be cut
+      line 5: a = 300mm
+
+    Cut list
+    """)
+}
