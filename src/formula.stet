@@ -16,10 +16,16 @@ pub spec fn Formula.equals(self, point: Point, top: Int, bottom: Int) -> Bool {
   @sum.at(point) * bottom == top * @divisor.value()
 }
 
+// Whether it depends on no unknown.
+pub spec fn Formula.is_fixed(self) -> Bool {
+  every term in @sum.terms { term.index == millimeter }
+}
+
 // Returns sum / divisor in lowest terms.
 pub fn Formula.new(sum: Linear, divisor: Integer) -> Formula {
   require not divisor.is_zero()
   claim every point: Point { result.equals(point, sum.at(point), divisor.value()) }
+  claim result.sum.has_variables_of(sum)
 
   common = sum.common_factor_with(divisor)
   factor = if divisor.sign() < 0 { common.neg() } else { common }
@@ -69,6 +75,7 @@ pub fn Formula.multiples(self) -> List<(Size, Fraction)> {
 
 // Returns the length, or none if it depends on an unknown.
 pub fn Formula.value(self) -> Fraction? {
+  claim (result is not none) == @is_fixed()
   claim if result is some(length) {
     every point: Point {
       @equals(point, length.top() * point.of(millimeter), length.bottom())

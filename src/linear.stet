@@ -25,6 +25,10 @@ pub spec fn total(terms: [Term], point: Point) -> Int {
 
 pub spec fn Linear.at(self, point: Point) -> Int { total(@terms, point) }
 
+pub spec fn Linear.has_variables_of(self, other: Linear) -> Bool {
+  @terms.size == other.terms.size and every i, term in @terms { term.index == other.terms[i].index }
+}
+
 pub fn Linear.zero() -> Linear { Linear {} }
 
 pub fn Linear.variable(index: Size) -> Linear {
@@ -43,6 +47,8 @@ pub fn Linear.without(self, index: Size) -> Linear {
   claim every point: Point {
     result.at(point) == @at(point) - @coefficient(index).value() * point.of(index)
   }
+
+  claim every term in result.terms { term.index != index and @terms.has(term) }
 
   at = @terms.find_where(term => term.index == index) else return self
   var terms = @terms
@@ -117,6 +123,7 @@ pub fn Linear.common_factor_with(self, number: Integer) -> Integer {
 pub fn Linear.divided_by(self, factor: Integer) -> Linear {
   require not factor.is_zero()
   claim every point: Point { result.at(point) * factor.value() == @at(point) }
+  claim result.has_variables_of(self)
 
   var terms = List<Term>()
   for at, term in @terms {

@@ -1,11 +1,11 @@
 // Solves linear equations by Gaussian elimination, one at a time. An equation is a Formula that has
 // to come to zero, and is named by its position in the list.
-part proofs/solver
+part proofs/solver, proofs/freedom
 
 import big { Integer }
 import ./formula { Formula, millimeter, only_fixed }
 import ./fraction { Fraction }
-import ./linear { Linear, Point, combine }
+import ./linear { Linear, Point, Term, combine, total }
 
 // What an unknown equals, and the equations which that follows from. The formula mentions only free
 // unknowns, so a free unknown's formula is itself.
@@ -48,6 +48,15 @@ pub spec fn Overlap.is_impossible(self, equations: [Formula]) -> Bool {
   }
 }
 
+// Whether adding these amounts to the lengths would change an unknown, but upset no equation.
+pub spec fn is_leeway(change: Point, unknown: Int, equations: [Formula]) -> Bool {
+  change.of(millimeter) == 0 and change.of(unknown) != 0 and all_hold(equations, change)
+}
+
+pub spec fn all_hold(equations: [Formula], point: Point) -> Bool {
+  every equation in equations { equation.sum.at(point) == 0 }
+}
+
 // The unknowns are numbered from 1 to `unknown_count`. Where there's a choice, those with the lower
 // numbers are left free, so the answers don't depend on the order of equations that agree. An
 // equation that conflicts with earlier ones is set aside.
@@ -57,6 +66,11 @@ pub fn solve(equations: [Formula], unknown_count: Size) -> Solution {
   // Nothing is guessed.
   claim every unknown, answer in result.answers { answer.follows(unknown, equations) }
 
+  // A length is left without a value only if the equations really leave it open.
+  claim every unknown, answer in result.answers {
+    answer.formula.is_fixed() or any change: Point { is_leeway(change, unknown, equations) }
+  }
+
   // No conflict is a false alarm.
   claim every overlap in result.overlaps {
     overlap.gap.top() == 0 or overlap.is_impossible(equations)
@@ -65,6 +79,7 @@ pub fn solve(equations: [Formula], unknown_count: Size) -> Solution {
   var system = System { equations }, overlaps = List<Overlap>()
   for index in 0..equations.size {
     invariant system.equations == equations
+    invariant is_echelon(system.rows) and covers(system.rows, equations[..index])
     invariant every overlap in overlaps {
       overlap.gap.top() == 0 or overlap.is_impossible(equations)
     }
@@ -72,7 +87,15 @@ pub fn solve(equations: [Formula], unknown_count: Size) -> Solution {
     if system.meet(index) is some(overlap) { overlaps.push(overlap) }
   }
 
-  Solution { answers: system.answers(unknown_count), overlaps }
+  spec rows = system.rows
+  answers = system.answers(unknown_count)
+  prove every unknown, answer in answers {
+    answer.formula.is_fixed() or any change: Point { is_leeway(change, unknown, equations) }
+  } by {
+    open_answer_has_leeway(rows, equations, answer, unknown)
+  }
+
+  Solution { answers, overlaps }
 }
 
 // Takes in the next equation. Its last unknown is eliminated until it ends in one that has no row
@@ -82,10 +105,20 @@ fn System.meet(edit self, index: Size) -> Overlap? {
   require index < @equations.size
   claim @equations == old @equations
   claim if result is some(overlap) { overlap.gap.top() == 0 or overlap.is_impossible(@equations) }
+  claim if is_echelon(old @rows) { is_echelon(@rows) }
+  claim every point: Point {
+    if rows_hold(@rows, point) {
+      rows_hold(old @rows, point)
+        and (point.of(millimeter) != 0 or @equations[index].sum.at(point) == 0)
+    }
+  }
 
   var row = Row { sum: @equations[index].sum, sources: Linear.variable(index) }
   while row.last_unknown() is some(unknown) {
     invariant row.follows(@equations)
+    invariant every point: Point {
+      if rows_hold(@rows, point) and row.sum.at(point) == 0 { @equations[index].sum.at(point) == 0 }
+    }
 
     other = @rows.get(unknown) else {
       @rows[unknown] = row
@@ -96,6 +129,7 @@ fn System.meet(edit self, index: Size) -> Overlap? {
   }
 
   proof row_holds_with_sources(row, @equations)
+  proof only_fixed(row.sum)
   row.overlap(index, @equations[index])
 }
 
@@ -103,12 +137,15 @@ fn System.meet(edit self, index: Size) -> Overlap? {
 fn System.answers(edit self, unknown_count: Size) -> List<Answer> {
   claim result.size == unknown_count + 1
   claim every unknown, answer in result { answer.follows(unknown, old @equations) }
+  claim every answer in result { answer.is_in_free_terms(old @rows) }
 
   var answers = List<Answer>()
   for variable in 0..unknown_count + 1 {
     invariant @equations == old @equations and answers.size == variable
     invariant every _, row in @rows { row.follows(@equations) }
     invariant every unknown, answer in answers { answer.follows(unknown, @equations) }
+    invariant every key: Size { @rows.has(key) == (old @rows).has(key) }
+    invariant every answer in answers { answer.is_in_free_terms(old @rows) }
 
     if @rows.has(variable) {
       row = @substituted(variable)
@@ -125,6 +162,7 @@ fn System.answers(edit self, unknown_count: Size) -> List<Answer> {
 
 fn System.substituted(self, unknown: Size) -> Row {
   claim result.follows(@equations)
+  claim every term in result.sum.terms { term.index == unknown or not @rows.has(term.index) }
 
   var row = @rows[unknown]
   loop {
@@ -144,6 +182,10 @@ fn Row.last_unknown(self) -> Size? {
 // Cancels an unknown that both rows have. Multiplying, and not dividing, keeps the numbers whole.
 fn Row.without(self, unknown: Size, other: Row) -> Row {
   claim every x: Point {
+    if result.sum.at(x) == 0 and other.sum.at(x) == 0 { @sum.at(x) == 0 }
+  }
+
+  claim every x: Point {
     every y: Point {
       if @balances(x, y) and other.balances(x, y) { result.balances(x, y) }
     }
@@ -158,6 +200,10 @@ fn Row.without(self, unknown: Size, other: Row) -> Row {
 
 fn Row.in_lowest_terms(take self) -> Row {
   claim every x: Point {
+    if result.sum.at(x) == 0 { (old self).sum.at(x) == 0 }
+  }
+
+  claim every x: Point {
     every y: Point {
       if (old self).balances(x, y) { result.balances(x, y) }
     }
@@ -171,6 +217,10 @@ fn Row.in_lowest_terms(take self) -> Row {
 
 // If c·x + rest = 0, then x = rest / -c.
 fn Row.solved_for(self, unknown: Size) -> Answer {
+  claim every term in result.formula.sum.terms {
+    term.index != unknown and any other in @sum.terms { other.index == term.index }
+  }
+
   claim result.sources == @source_list()
   claim every point: Point {
     if @sum.at(point) == 0 { result.formula.equals(point, point.of(unknown), 1) }
