@@ -21,6 +21,9 @@ pub spec fn Formula.is_fixed(self) -> Bool {
   every term in @sum.terms { term.index == millimeter }
 }
 
+// The fixed part is this many millimeters, over the divisor.
+pub spec fn Formula.fixed_top(self) -> Int { @sum.coefficient(millimeter).value() }
+
 // Returns sum / divisor in lowest terms.
 pub fn Formula.new(sum: Linear, divisor: Integer) -> Formula {
   require not divisor.is_zero()
