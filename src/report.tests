@@ -1,3 +1,7 @@
+import random
+import tasks
+import ./matrices { Sample, agreeing, can_all_hold, row_for, settles }
+
 // Returns the rows of the section whose title starts with `title`, with single spaces.
 fn rows_of(plan: Str, title: Str) -> List<Text> {
   report = report_on(plan).text
@@ -195,4 +199,66 @@ test "the steps show each length and part as soon as it's settled" {
 
     Cut list
     """)
+}
+
+const cabinet: [u8] = embed "../examples/cabinet.plan"
+
+// Returns each row of the cut list and of the lengths, sorted, and without its footnotes' numbers.
+fn dimensions_of(plan: Str) -> List<Text> {
+  rows = rows_of(plan, "Cut list") + rows_of(plan, "Lengths")
+  rows.map(row => row.words().filter(word => not word.starts_with("[")).join(" ")).sorted()
+}
+
+test "shuffling a whole plan's lines changes no dimension" (seed: u64) {
+  plan = cabinet.utf8() else panic("the example is text")
+  lines = plan.lines()
+  opening = lines.find_where(line => line.starts_with("assembly")) else panic("it has an assembly")
+  var rng = random.new(seed), outer = List<Text>(), inner = copy lines[opening + 1..lines.size - 1]
+  rng.shuffle(edit inner)
+  for line in lines[..opening] { outer.push(line) }
+  outer.push("{lines[opening]}\n{inner.join("\n")}\n}")
+  rng.shuffle(edit outer)
+
+  shuffled = outer.join("\n")
+  expect report_on(shuffled).is_finished
+  expect dimensions_of(shuffled) == dimensions_of(plan)
+}
+
+// Finds what the rows make an unknown, if it's a whole number from 1 to 40.
+fn modeled_size(rows: [List<Int>], unknown: Int) -> Int? {
+  if not settles(rows, row_for(unknown)) { return none }
+  for size in 1..=40 {
+    if can_all_hold(copy rows + [row_for(unknown, size)]) { return size }
+  }
+
+  none
+}
+
+test "the cut list has a part just when the model gives it a size" (samples: List<Sample>) {
+  rows = agreeing(samples.map(sample => sample.row()))
+  var plan = "let a, b, c, d\ntape 0.5mm\n"
+  for row in rows {
+    plan.add("{row[1]} * a + {row[2]} * b = {-row[0]}mm - {row[3]} * c - {row[4]} * d\n")
+  }
+
+  for unknown, name in ["", "a", "b", "c", "d"] {
+    if unknown == 0 { continue }
+    cuts = rows_of("{plan}part p: {name} by 1mm by 1mm", "Cut list")[1..]
+    if modeled_size(rows, unknown) is some(size) { expect cuts == ["1 p {size}mm 1mm 1mm"] }
+    if not settles(rows, row_for(unknown)) { expect cuts.is_empty() }
+    for size in -40..=0 {
+      if can_all_hold(rows + [row_for(unknown, size)]) { expect cuts.is_empty() }
+    }
+  }
+}
+
+// Changes one byte of the example, or cuts it off there.
+test "a damaged plan never crashes or hangs the program" (position: u16, new_byte: u8?) {
+  var bytes = copy cabinet
+  index = Int(position) % bytes.size
+  if new_byte is some(byte) { bytes[index] = byte } else { bytes.truncate(index) }
+  _ = tasks.isolated(
+    limits: tasks.Limits { cpu: :total(5s), memory: 1 << 28 },
+    () => report_on(bytes.utf8_lossy(), show_steps: true).text.size catch _ { 0 },
+  )
 }

@@ -18,9 +18,19 @@ expect_text() {
   grep -qF -- "$2" "$1" || { echo "expected '$2' in $1, but got: $(cat "$1")"; exit 1; }
 }
 
-echo 'let ply = 18mm' > box.plan
-expect_exit 0 "$PROGRAM" box.plan
-expect_text out 'ply  18mm'
+example=$(dirname "$0")/../examples/cabinet.plan
+expect_exit 0 "$PROGRAM" "$example"
+expect_text out '3  shelf           28 9/16in [2]  13 1/2in      11/16in [1]'
+expect_text out '[2]  28 9/16in  from exactly 726mm'
+
+# With plywood that matches its label, the shelves are shorter.
+sed 's|ply = 18mm|ply = 3/4in|' "$example" > labeled.plan
+expect_exit 0 "$PROGRAM" < labeled.plan
+expect_text out '3  shelf           28 1/2in'
+
+echo 'inside = 28 1/2in' | cat "$example" - > conflicting.plan
+expect_exit 1 "$PROGRAM" conflicting.plan
+expect_text out 'is off by 2.1mm'
 
 expect_exit 2 "$PROGRAM" missing
 expect_text err 'no such file or folder'

@@ -1,0 +1,25 @@
+#!/bin/sh
+# Runs plans far larger than any cabinet through the built program, $PROGRAM.
+set -eu
+
+# A chain of 1,500 lengths, which is settled only by its last line.
+awk 'BEGIN {
+  for (i = 1500; i > 0; i--) printf "let x%d = x%d + 1/3in\n", i, i - 1
+  print "part rail: x1500 by 2in by 1in"
+  print "let x0 = 1in"
+}' > chain.plan
+"$PROGRAM" --steps chain.plan > out
+grep -Eq '^ +1 +rail +501in +2in +1in$' out
+
+# 10,000 uses of one assembly.
+awk 'BEGIN {
+  print "let ply = 18mm"
+  print "assembly box(opening) {"
+  print "part front: ? by 100mm by ply"
+  print "front.length + 2 * ply = opening"
+  print "}"
+  for (i = 1; i <= 10000; i++) printf "use box%d: box(%dmm)\n", i, 36 + i
+}' > boxes.plan
+"$PROGRAM" boxes.plan > out
+test "$(grep -c '\.front' out)" = 10000
+grep -Eq '^ +1 +box10000\.front +10000mm +100mm +18mm$' out
