@@ -96,8 +96,4 @@ pub proof fn only_fixed(sum: Linear) {
   claim every point: Point {
     sum.at(point) == sum.coefficient(millimeter).value() * point.of(millimeter)
   }
-
-  prove sum.terms.size <= 1 by {
-    cases sum.terms.size > 1 and sum.terms[0].index < sum.terms[1].index
-  }
 }

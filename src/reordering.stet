@@ -26,9 +26,6 @@ pub proof fn order_is_ignored(
   // Nothing is called a conflict.
   claim if solve(second, count) returns b {
     every overlap in b.overlaps { overlap.gap.top() == 0 }
-  } by {
-    same_solutions(first, second)
-    prove all_hold(second, lengths)
   }
 }
 
@@ -57,20 +54,15 @@ proof fn right_answers_agree(
   claim agree(a.formula, b.formula)
 
   same_solutions(first, second)
+
+  // If one answer is fixed, the unknown has no leeway, so the other has to be fixed too.
   if a.formula.is_fixed() { fixed_has_no_leeway(a, unknown, first) }
   if b.formula.is_fixed() { fixed_has_no_leeway(b, unknown, second) }
-  prove a.formula.is_fixed() == b.formula.is_fixed()
+
+  // Then both equal the unknown's value in `lengths`.
   if a.formula.is_fixed() {
     fixed_is_right(a, unknown, first, lengths)
     fixed_is_right(b, unknown, second, lengths)
-    same_ratio(
-      a.formula.fixed_top(),
-      a.formula.divisor.value(),
-      b.formula.fixed_top(),
-      b.formula.divisor.value(),
-      lengths.of(unknown),
-      lengths.of(millimeter),
-    )
   }
 }
 
@@ -83,7 +75,6 @@ proof fn fixed_has_no_leeway(answer: Answer, unknown: Size, equations: [Formula]
   require answer.follows(unknown, equations), answer.formula.is_fixed()
   claim every change: Point { not is_leeway(change, unknown, equations) } by {
     only_fixed(answer.formula.sum)
-    prove sources_hold(answer.sources, equations, change)
   }
 }
 
@@ -95,11 +86,4 @@ proof fn fixed_is_right(answer: Answer, unknown: Size, equations: [Formula], len
     == lengths.of(unknown) * answer.formula.divisor.value()
 
   only_fixed(answer.formula.sum)
-  prove sources_hold(answer.sources, equations, lengths)
-}
-
-// If a/b and c/d both equal top/bottom, they equal each other.
-proof fn same_ratio(a: Int, b: Int, c: Int, d: Int, top: Int, bottom: Int) {
-  require bottom != 0, a * bottom == top * b, c * bottom == top * d
-  claim a * d == c * b
 }

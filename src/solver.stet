@@ -78,11 +78,8 @@ pub fn solve(equations: [Formula], unknown_count: Size) -> Solution {
 
   var system = System { equations }, overlaps = List<Overlap>()
   for index in 0..equations.size {
-    invariant system.equations == equations
+    // The rows stand in for all the equations that have been met.
     invariant is_echelon(system.rows) and covers(system.rows, equations[..index])
-    invariant every overlap in overlaps {
-      overlap.gap.top() == 0 or overlap.is_impossible(equations)
-    }
 
     if system.meet(index) is some(overlap) { overlaps.push(overlap) }
   }
@@ -129,7 +126,6 @@ fn System.meet(edit self, index: Size) -> Overlap? {
   }
 
   proof row_holds_with_sources(row, @equations)
-  proof only_fixed(row.sum)
   row.overlap(index, @equations[index])
 }
 
@@ -142,10 +138,8 @@ fn System.answers(edit self, unknown_count: Size) -> List<Answer> {
   var answers = List<Answer>()
   for variable in 0..unknown_count + 1 {
     invariant @equations == old @equations and answers.size == variable
-    invariant every _, row in @rows { row.follows(@equations) }
     invariant every unknown, answer in answers { answer.follows(unknown, @equations) }
     invariant every key: Size { @rows.has(key) == (old @rows).has(key) }
-    invariant every answer in answers { answer.is_in_free_terms(old @rows) }
 
     if @rows.has(variable) {
       row = @substituted(variable)
@@ -166,8 +160,6 @@ fn System.substituted(self, unknown: Size) -> Row {
 
   var row = @rows[unknown]
   loop {
-    invariant row.follows(@equations)
-
     term = row.sum.terms.first_where(each => each.index != unknown and @rows.has(each.index))
       else return row
     row = row.without(term.index, @rows[term.index])

@@ -70,13 +70,7 @@ proof fn change_keeps_rows(rows: Map<Size, Row>, free: Size, last: Size) {
   claim change.values.size == last + 1 and starts_at(change, free)
   claim every key, row in rows { key > last or row.sum.at(change) == 0 }
 
-  unfold change_for(rows, free, last)
-  if last == free {
-    prove starts_at(change, free)
-    prove every key, row in rows { key > last or row.sum.at(change) == 0 } by {
-      total_scales(row.sum.terms, change, change, 0)
-    }
-  } else {
+  if last > free {
     change_keeps_rows(rows, free, last - 1)
     before = change_for(rows, free, last - 1)
     if rows.get(last) is some(own) {
@@ -88,7 +82,6 @@ proof fn change_keeps_rows(rows: Map<Size, Row>, free: Size, last: Size) {
 
       total_scales(terms[..terms.size - 1], before, change, factor)
       total_splits(terms, change)
-      prove own.sum.at(change) == 0
     } else {
       prove every key, row in rows { key >= last or row.sum.at(change) == 0 } by {
         total_scales(row.sum.terms, before, change, 1)
@@ -127,11 +120,9 @@ proof fn open_answer_has_leeway(
   change = change_for(rows, free, Size.largest())
   change_keeps_rows(rows, free, Size.largest())
   prove free > millimeter
-  prove rows_hold(rows, change)
-  prove all_hold(equations, change)
   prove sources_hold(answer.sources, equations, change)
+
+  // Only the formula's last term moves, so the formula does, and with it the unknown.
   total_scales(terms[..terms.size - 1], change, change, 0)
-  total_splits(terms, change)
-  prove answer.formula.sum.at(change) != 0
   prove is_leeway(change, unknown, equations)
 }

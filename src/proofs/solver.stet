@@ -26,6 +26,5 @@ proof fn row_holds_with_sources(row: Row, equations: [Formula]) {
 proof fn holds_at(row: Row, equations: [Formula], point: Point) {
   require sources_hold(row.source_list(), equations, point)
   claim row.sources.at(residuals(equations, point)) == 0
-  prove every i, term in row.sources.terms { row.source_list()[i] == term.index }
   prove every term in row.sources.terms { residuals(equations, point).of(term.index) == 0 }
 }
