@@ -6,6 +6,9 @@
   rests on a statement that's in a conflict. The other parts are listed as usual.
 - **What about a size that's above zero, but nearer to 0 than to the tape's first mark,** such as a
   veneer? The spec refuses only zero and less, so it's accepted, and printed exactly, never as 0.
+- **Does "as soon as enough is known" ask for output while the plan is still being read?** A later
+  line may dispute a size, so the report is printed at the end. It lists each part whose own sizes
+  are known, whatever else is free, and `--steps` shows the line that settled it.
 
 ## Rules that must always hold
 1. My lengths stay exact. Nothing is rounded until it's printed.
@@ -16,3 +19,20 @@
 6. Statements that can't all be true are reported, and no others are. I'm never told to cut a size
    that rests on one of them.
 7. Each use of an assembly has its own unknowns, which never leak into another's.
+
+## Other rules
+- A length that's halfway between two marks is rounded away from zero. Thicknesses are rounded like
+  any other length.
+- On an inch tape, an exact value that comes from metric lengths is written in mm, as in `18mm`.
+- Where there's a choice of which lengths to call free, it's those that are declared first, with the
+  top level ahead of assemblies. Moving a declaration can change that, but moving an equation can't.
+- The order of the lines decides which statement of a conflict is called "off", but not which
+  lengths are in dispute. A length in dispute is shown with no value or formula.
+- A `number` is a definition and not an equation, so it's never solved for or named in a conflict.
+- A plain `0` will do as a whole side of an equation. Every other length needs its unit.
+- `1-1/2in` is refused, since it reads as 1 minus half an inch. It's written `1 1/2in`.
+- A length that isn't a part's size may be zero or negative.
+- Only the first mistake in a plan is reported. An assembly that's never used is checked only for
+  its syntax.
+- Parentheses may be nested 1,000 deep, and definitions that wait on each other about 4,000 deep,
+  counting their operators. Anything deeper is refused.
