@@ -16,6 +16,13 @@ test "a chain is an equation for each `=`, and names may be declared later" {
   expect differences("a = b = 0\nlet a, b") == [a.minus(b), b]
 }
 
+test "no `=` of a long chain is dropped" {
+  size = each(2..=7)
+  names = List.filled_by(size, at => "x{at}")
+  expect differences("let {names.join(", ")}\n{names.join(" = ")}")
+    == List.filled_by(size - 1, at => Formula.variable(at + 1).minus(Formula.variable(at + 2)))
+}
+
 test "arithmetic is exact, and goes from left to right" {
   expected = Formula.variable(1).times(Fraction.of(1, 12)).minus(Formula.fixed(Fraction.of(127, 5)))
   left = each("a/3/4", "a - a/2 - 5/12 * a", "(0.1 + 0.2) * a * 10 / 36", "-a / -(2 * 6)")
@@ -96,4 +103,50 @@ test "an assembly can't see the names of one that uses it" {
     use b: outer
     """)
     == "2: `gap` isn't declared (in `b.a`)"
+}
+
+test "a name that's missing from an assembly's own use or part isn't looked for at the top" {
+  missing = each("inner.gap", "panel.width")
+  plan = """
+    assembly empty \{
+    }
+    assembly full \{
+      let gap
+    }
+    assembly outer \{
+      use inner: empty
+      let panel
+      {missing} = 1mm
+    }
+    use inner: full
+    part panel: ? by ? by ?
+    use box: outer
+    """
+  expect complaint(plan) == "9: `{missing}` isn't declared (in `box`)"
+}
+
+test "an assembly can't contain itself, whatever else it uses first" {
+  expect complaint("""
+    assembly leaf \{
+    }
+    assembly tree \{
+      use first: leaf
+      use second: tree
+    }
+    use top: tree
+    """)
+    == "5: `tree` can't contain itself (in `top`)"
+  expect complaint("""
+    assembly leaf \{
+    }
+    assembly hen \{
+      use a: egg
+    }
+    assembly egg \{
+      use b: leaf
+      use c: hen
+    }
+    use top: hen
+    """)
+    == "8: `hen` can't contain itself (in `top.a`)"
 }

@@ -201,6 +201,15 @@ test "the steps show each length and part as soon as it's settled" {
     """)
 }
 
+test "the steps don't say that a part can be cut until its last size is settled" {
+  last = each(0..3)
+  var lines = axes.map(axis => "lid.{axis} = 5mm")
+  lines.swap(last, 2)
+  expect report_on("part lid: ? by ? by ?\n{lines.join("\n")}", show_steps: true).text.starts_with(
+    "Steps\n  line 2: {lines[0]}\n  line 3: {lines[1]}\n  line 4: {lines[2]}\n    so lid can be cut\n"
+  )
+}
+
 const cabinet: [u8] = embed "../examples/cabinet.plan"
 
 // Returns each row of the cut list and of the lengths, sorted, and without its footnotes' numbers.

@@ -16,6 +16,16 @@ test "a rounded length gets a footnote, and an exact one doesn't" {
   ]
 }
 
+test "a negative length is rounded too, and a tie goes away from zero" {
+  var rounding = Rounding(Tape.millimeters())
+  expect rounding.show(Fraction.of(-33, 10)) == "-3mm [1]"
+  expect rounding.show(Fraction.of(-5, 2)) == "-3mm [2]"
+  expect rounding.footnote_rows() == [
+    ["[1]", "-3mm", "from exactly -3.3mm", "up by about 0.30mm"],
+    ["[2]", "-3mm", "from exactly -2.5mm", "down by about 0.50mm"],
+  ]
+}
+
 test "a veneer is shown exactly, and not as 0" {
   var rounding = Rounding(Tape.sixteenths())
   expect rounding.show(Fraction.of(6, 10)) == "0.6mm"
