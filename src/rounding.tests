@@ -1,3 +1,6 @@
+import ./printed { read_length, units }
+import ./tape { unit_named }
+
 test "a rounded length gets a footnote, and an exact one doesn't" {
   var rounding = Rounding(Tape.sixteenths())
   lengths = [
@@ -38,4 +41,63 @@ test "every rounding is shown" (tenths: Tenths) {
   var rounding = Rounding(Tape.millimeters())
   footnote = if tenths % 10 == 0 { "" } else { " [1]" }
   expect rounding.show(Fraction.of(tenths, 10)) == "{(tenths + 5) / 10}mm{footnote}"
+}
+
+type UnitIndex = Int where 0 <= it <= 4
+type Top = Int where -5000 <= it <= 5000
+type Small = Int where 1 <= it <= 130
+
+// The marks are top / bottom of a unit apart.
+data Step { top: Small, bottom: Small, unit: UnitIndex }
+
+// A length that's drawn in any unit is seldom near a mark or a tie, so some are drawn in steps.
+type Drawn = in_unit(Top, Small, UnitIndex) | half_steps(Top) | near_half_steps(Top, is_above: Bool)
+
+fn Step.length(self) -> Fraction { Fraction.of(@top * units[@unit].1, @bottom * 10) }
+
+// Returns how many steps long it is, as a top and a bottom.
+fn Drawn.in_steps(self, step: Step) -> (Int, Int) {
+  match self {
+    :in_unit(top, bottom, unit) =>
+      (top * units[unit].1 * step.bottom, bottom * step.top * units[step.unit].1)
+    :half_steps(count) => (count, 2)
+    :near_half_steps(count, is_above) => (count * 1000 + if is_above { 1 } else { -1 }, 2000)
+  }
+}
+
+test "on any tape, what's printed reads back as the nearest mark and the exact length" (
+  step: Step,
+  lengths: List<Drawn>,
+) {
+  symbol = units[step.unit].0
+  unit = unit_named(symbol) else panic("it's a unit")
+  var rounding = Rounding(Tape.with_step(step.length(), unit) else panic("it's above zero"))
+  var rounded = Set<Fraction>()
+  for drawn in lengths {
+    (top, bottom) = drawn.in_steps(step)
+    length = step.length().times(Fraction.of(top, bottom))
+    marks = top.sign() * ((2 * top.abs() + bottom) / (2 * bottom))
+    shown = rounding.show(length)
+    if marks == 0 or top % bottom == 0 {
+      expect read_length(shown) == length
+      continue
+    }
+
+    _ = rounded.add(length)
+    mark = step.length().times(Fraction.of(marks))
+    (reading, some(label)) = shown.cut_last(' ') else panic("`{shown}` has no footnote")
+    expect read_length(reading) == mark and reading.ends_with(symbol)
+
+    [note] = rounding.footnote_rows().filter(row => row[0] == label) else panic("{label} isn't one")
+    expect note[1] == reading
+    expect read_length(note[2].trim_prefix("from exactly ")) == length
+
+    // Two digits that count are within a twentieth.
+    change = mark.minus(length)
+    direction = if change.sign() > 0 { "up" } else { "down" }
+    error = read_length(note[3].trim_prefix("{direction} by about ")).minus(change.abs()).abs()
+    expect change.abs().minus(error.times(Fraction.of(20))).sign() >= 0
+  }
+
+  expect rounding.footnote_rows().size == rounded.size
 }

@@ -38,10 +38,30 @@ pub spec fn Tape.are_close(self, a: Fraction, b: Fraction) -> Bool {
   -step <= 2 * (a.top() * b.bottom() - b.top() * a.bottom()) * @step.bottom() <= step
 }
 
+// Whether a length is a whole number of steps.
+pub spec fn Tape.is_mark(self, length: Fraction) -> Bool {
+  any marks: Integer { length.equals(marks.value() * @step.top(), @step.bottom()) }
+}
+
+// Whether a length is less than half a step from 0.
+pub spec fn Tape.is_sliver(self, length: Fraction) -> Bool {
+  step = @step.top() * length.bottom()
+  -step < 2 * length.top() * @step.bottom() < step
+}
+
+// Whether `a` is exactly half a step above `b`.
+pub spec fn Tape.is_half_step_above(self, a: Fraction, b: Fraction) -> Bool {
+  2 * (a.top() * b.bottom() - b.top() * a.bottom()) * @step.bottom()
+    == @step.top() * a.bottom() * b.bottom()
+}
+
 // Returns the length at the nearest mark. A tie goes away from zero. A length that would read as 0
 // is returned as it is, since the tape can't measure it.
 pub fn Tape.reading(self, length: Fraction) -> Fraction {
   claim @are_close(result, length)
+  claim if @is_sliver(length) { result == length } else { @is_mark(result) }
+  claim if @is_half_step_above(result, length) { length.top() > 0 }
+  claim if @is_half_step_above(length, result) { length.top() < 0 }
 
   // Rounding never makes a length vanish, or changes its sign.
   claim result.top().sign() == length.top().sign()
