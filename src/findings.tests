@@ -1,22 +1,10 @@
 import random
 import ./equations { equation_of }
-import ./matrices { Sample, can_all_hold, unknown_count }
+import ./matrices { FewSamples, Sample, disputed, unknown_count }
 import ./solver { solve }
-
-// The model tries every subset of these.
-type FewSamples = List<Sample> where it.size <= 7
 
 fn findings_for(rows: [List<Int>]) -> Findings {
   findings_of(solve(rows.map(row => equation_of(row)), unknown_count), rows.size)
-}
-
-fn subset(rows: [List<Int>], members: Int) -> List<List<Int>> {
-  var chosen = List<List<Int>>()
-  for index, row in rows {
-    if (members >> index) & 1 == 1 { chosen.push(row) }
-  }
-
-  chosen
 }
 
 test "each kind of status" {
@@ -35,16 +23,7 @@ test "a dispute reaches an equation that the solver's conflict didn't name" {
 
 test "the disputed equations are those of every smallest conflict" (samples: FewSamples) {
   rows = samples.map(sample => sample.row())
-  can_hold = List.filled_by(1 << rows.size, members => can_all_hold(subset(rows, members)))
-  var expected = List.filled(rows.size, false)
-  for members, holds in can_hold {
-    inside = List.filled_by(rows.size, index => index).filter(index => (members >> index) & 1 == 1)
-    if not holds and inside.all(index => can_hold[members - (1 << index)]) {
-      for index in inside { expected[index] = true }
-    }
-  }
-
-  expect findings_for(rows).is_disputed == expected
+  expect findings_for(rows).is_disputed == disputed(rows)
 }
 
 test "shuffling changes no status, even if there are conflicts" (samples: List<Sample>, seed: u64) {

@@ -10,6 +10,9 @@ pub data Multiple { unknown: Place, times: Coefficient }
 // The multiples and the constant add up to zero. Having few of them makes equations overlap.
 pub data Sample { first: Multiple, second: Multiple, third: Multiple?, constant: Coefficient }
 
+// `disputed` tries every subset of these.
+pub type FewSamples = List<Sample> where it.size <= 7
+
 // Returns the constant, and then each unknown's coefficient.
 pub fn Sample.row(self) -> List<Int> {
   var row = List.filled(unknown_count + 1, 0)
@@ -48,6 +51,11 @@ pub fn settles(rows: [List<Int>], row: List<Int>) -> Bool {
   rank(copy rows + [row], 1) == rank(rows, 1)
 }
 
+// Whether the rows can all hold, and `row` holds wherever they do.
+pub fn implies(rows: [List<Int>], row: List<Int>) -> Bool {
+  settles(rows, row) and can_all_hold(copy rows + [row])
+}
+
 // The equation that says an unknown is top / bottom.
 pub fn row_for(unknown: Int, top: Int = 0, bottom: Int = 1) -> List<Int> {
   var row = List.filled(unknown_count + 1, 0)
@@ -64,4 +72,27 @@ pub fn agreeing(rows: [List<Int>]) -> List<List<Int>> {
   }
 
   kept
+}
+
+fn subset(rows: [List<Int>], members: Int) -> List<List<Int>> {
+  var chosen = List<List<Int>>()
+  for index, row in rows {
+    if (members >> index) & 1 == 1 { chosen.push(row) }
+  }
+
+  chosen
+}
+
+// Says for each row whether it's in some set that can't all hold, and that has none to spare.
+pub fn disputed(rows: [List<Int>]) -> List<Bool> {
+  can_hold = List.filled_by(1 << rows.size, members => can_all_hold(subset(rows, members)))
+  var is_disputed = List.filled(rows.size, false)
+  for members, holds in can_hold {
+    inside = List.filled_by(rows.size, index => index).filter(index => (members >> index) & 1 == 1)
+    if not holds and inside.all(index => can_hold[members - (1 << index)]) {
+      for index in inside { is_disputed[index] = true }
+    }
+  }
+
+  is_disputed
 }

@@ -35,3 +35,39 @@ pub fn read_length(text: Str) -> Fraction {
 
   panic("`{text}` has no unit")
 }
+
+// Returns the cells of each row in the section whose title starts with `title`.
+pub fn table_of(report: Str, title: Str) -> List<List<Text>> {
+  section = report.split_text("\n\n").first_where(each => each.starts_with(title)) else return []
+  section.lines()[1..].map(line => {
+    line.split_text("  ").filter(cell => not cell.is_blank()).map(cell => "{cell.trim()}")
+  })
+}
+
+// Returns the exact length behind a cell, from its footnote if it has one.
+pub fn exact_length(report: Str, cell: Str) -> Fraction {
+  (reading, some(number)) = cell.cut('[') else return read_length(cell)
+  note = table_of(report, "Rounded").first_where(row => row[0] == "[{number}")
+    else panic("`{cell}` has no footnote")
+  if note[1] != reading.trim() { panic("`{cell}` has another length's footnote") }
+  read_length(note[2].trim_prefix("from exactly "))
+}
+
+// Reads a formula such as `2 * a / 3 - 24mm`. Returns its millimeters, and then how many of each
+// name it has.
+pub fn read_formula(text: Str, names: [Text]) -> List<Fraction> {
+  var amounts = List.filled(names.size + 1, Fraction.of(0))
+  for term in text.replace(" - ", " + -").split_text(" + ") {
+    (product, divisor) = term.trim_prefix("-").cut_text(" / ")
+    (first, second) = product.cut_text(" * ")
+    if names.find_where(name => name == (second else first)) is some(at) {
+      times =
+        read_number(if second is none { "1" } else { first }).over(read_number(divisor else "1"))
+      amounts[at + 1] = if term.starts_with("-") { times.negated() } else { times }
+    } else {
+      amounts[0] = read_length(term)
+    }
+  }
+
+  amounts
+}
