@@ -36,3 +36,6 @@
   its syntax.
 - Parentheses may be nested 1,000 deep, and definitions that wait on each other about 4,000 deep,
   counting their operators. Anything deeper is refused.
+- Assemblies may be nested 1,000 deep, and their uses may come to 1,000,000 statements in all, counting
+  each argument as one. A named number, or one that's passed to an assembly, may have 1,000 digits
+  above the line and 1,000 below. A plan that goes over one of these limits is refused.

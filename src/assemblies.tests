@@ -9,6 +9,35 @@ import ./parser { parse }
 import ./printed { exact_length, table_of }
 import ./report { report_on }
 
+// Each assembly uses the one before it, once for each name.
+fn tower(levels: Int, names: [Text]) -> Plan {
+  var text = "use top: a{levels}\nassembly a0 \{\nlet x\n}\n"
+  for level in 1..=levels {
+    uses = names.map(name => "use {name}: a{level - 1}\n").join("")
+    text.add("assembly a{level} \{\n{uses}}\n")
+  }
+
+  parse(text)
+}
+
+test "assemblies may come to the limit on statements, and no more" {
+  // There are 2 + 4 + 8 uses, and 8 unknowns. The first line isn't a copy.
+  expect expanded(tower(3, ["l", "r"]), 22).size == 23
+  expect expanded(tower(3, ["l", "r"]), 21) fails Mistake { line: 7, .. }
+  expect expanded(tower(30, ["l", "r"]), 1000) fails Mistake {
+    message: "the uses of assemblies come to more than 1,000 statements",
+    ..,
+  }
+}
+
+test "assemblies may be nested 1,000 deep, and no more" {
+  expect expanded(tower(999, ["u"])).size == 1001
+  expect expanded(tower(1000, ["u"])) fails Mistake {
+    line: 6,
+    message: "this is nested too deeply",
+  }
+}
+
 const plans_for_each_seed = 5
 
 // One use of a body. Its full names start with `prefix`, and `n` is the number that it sees.

@@ -77,6 +77,21 @@ test "a very long chain of definitions is refused, and doesn't crash" {
   expect complaint("{chain}\nnumber n6000 = 1") == "1: this is nested too deeply"
 }
 
+test "a named number may have 1,000 digits above or below the line, and no more" {
+  start = each("", "-", "1 / ")
+  expect complaint("number n = {start}{"9".repeat(1000)}") == "none"
+  expect complaint("number n = {start}1{"0".repeat(1000)}") == "1: `n` has more than 1,000 digits"
+}
+
+test "numbers that keep being squared are refused, and don't hang" {
+  chain = List.filled_by(40, n => "number n{n + 1} = n{n} * n{n}").join("\n")
+  expect complaint("number n0 = 3\n{chain}") == "13: `n12` has more than 1,000 digits"
+
+  levels = List.filled_by(40, n => "assembly a{n + 1}(n) \{\nuse u: a{n}(n * n)\n}").join("\n")
+  expect complaint("assembly a0(n) \{\n}\n{levels}\nuse u: a40(3)")
+    .contains("has more than 1,000 digits")
+}
+
 test "an assembly has to be closed, defined once, and used properly" {
   expect complaint("assembly a \{\nlet b") == "1: `a` has no closing `}`"
   expect complaint("assembly a \{\nassembly b \{") == "2: `a` needs its closing `}` before this"

@@ -6,6 +6,10 @@ import ./fraction { Fraction }
 import ./syntax { Expression, Place }
 import ./tape { number_text }
 
+// A few definitions that each square the one before would otherwise never be worked out.
+const max_digits = 1000
+const too_many_digits = Integer.from_int(10).pow(max_digits)
+
 type Quantity = number(Fraction) | length(Formula)
 
 pub type Meaning = unknown(variable: Size) | number(Expression) | argument(Expression) | part | use
@@ -125,8 +129,17 @@ fn Names.defined_value(edit self, name: Str, expression: Expression, place: Plac
 
   @values[name] = none
   value = @evaluate(expression, place)
+  if value is :number(number) and is_too_long(number) {
+    fail place.mistake("`{name}` has more than {max_digits.with_commas()} digits")
+  }
+
   @values[name] = value
   value
+}
+
+fn is_too_long(number: Fraction) -> Bool {
+  number.numerator.abs().compare(too_many_digits) >= 0
+    or number.denominator.compare(too_many_digits) >= 0
 }
 
 fn add(left: Quantity, right: Quantity, place: Place) -> Quantity {

@@ -23,3 +23,21 @@ awk 'BEGIN {
 "$PROGRAM" boxes.plan > out
 test "$(grep -c '\.front' out)" = 10000
 grep -Eq '^ +1 +box10000\.front +10000mm +100mm +18mm$' out
+
+# Runs a plan that has to be refused with one line, and no report.
+expect_refusal() {
+  code=0
+  "$PROGRAM" "$1" > out 2> err || code=$?
+  if [ "$code" != 2 ] || [ -s out ] || [ "$(cat err)" != "cutlist: $2" ]; then
+    echo "$1: expected '$2', but got exit code $code: $(head -c 300 err)"
+    exit 1
+  fi
+}
+
+# 30 assemblies that each use the one before twice.
+awk 'BEGIN {
+  print "assembly a0 {\nlet x = 1mm\n}"
+  for (i = 1; i <= 30; i++) printf "assembly a%d {\nuse l: a%d\nuse r: a%d\n}\n", i, i - 1, i - 1
+  print "use top: a30"
+}' > doubling.plan
+expect_refusal doubling.plan 'line 6: the uses of assemblies come to more than 1,000,000 statements'
