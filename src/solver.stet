@@ -48,6 +48,20 @@ pub spec fn Overlap.is_impossible(self, equations: [Formula]) -> Bool {
   }
 }
 
+pub spec fn Overlap.is_within(self, equation_count: Int) -> Bool {
+  @equation < equation_count and every source in @sources { source < equation_count }
+}
+
+// Whether a choice of equations has all of each conflict, and all or none of each repeat.
+pub spec fn encloses_conflicts(is_chosen: [Bool], overlaps: [Overlap]) -> Bool {
+  every overlap in overlaps {
+    if overlap.is_within(is_chosen.size) {
+      (overlap.gap.top() == 0 or is_chosen[overlap.equation])
+        and every source in overlap.sources { is_chosen[source] == is_chosen[overlap.equation] }
+    }
+  }
+}
+
 // Whether adding these amounts to the lengths would change an unknown, but upset no equation.
 pub spec fn is_leeway(change: Point, unknown: Int, equations: [Formula]) -> Bool {
   change.of(millimeter) == 0 and change.of(unknown) != 0 and all_hold(equations, change)
