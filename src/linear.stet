@@ -29,6 +29,14 @@ pub spec fn Linear.has_variables_of(self, other: Linear) -> Bool {
   @terms.size == other.terms.size and every i, term in @terms { term.index == other.terms[i].index }
 }
 
+pub spec fn Linear.ends_in(self, index: Int) -> Bool {
+  @terms.size > 0 and @terms[@terms.size - 1].index == index
+}
+
+pub spec fn Linear.is_below(self, index: Int) -> Bool {
+  every term in @terms { term.index < index }
+}
+
 pub fn Linear.zero() -> Linear { Linear {} }
 
 pub fn Linear.variable(index: Size) -> Linear {
@@ -63,6 +71,10 @@ pub fn combine(a: Integer, left: Linear, b: Integer, right: Linear) -> Linear {
     result.at(point) == a.value() * left.at(point) + b.value() * right.at(point)
   }
 
+  claim every last: Int {
+    if left.ends_in(last) and right.is_below(last) { result.ends_in(last) }
+  }
+
   xs = left.terms
   ys = right.terms
   var terms = List<Term>(), i = 0, j = 0
@@ -75,6 +87,12 @@ pub fn combine(a: Integer, left: Linear, b: Integer, right: Linear) -> Linear {
 
     invariant every point: Point {
       total(terms, point) == a.value() * total(xs[..i], point) + b.value() * total(ys[..j], point)
+    }
+
+    invariant every last: Int {
+      if i == xs.size and left.ends_in(last) and right.is_below(last) {
+        j == ys.size and terms.size > 0 and terms[terms.size - 1].index == last
+      }
     }
 
     if j == ys.size or (i < xs.size and xs[i].index < ys[j].index) {

@@ -1,6 +1,6 @@
 // Solves linear equations by Gaussian elimination, one at a time. An equation is a Formula that has
 // to come to zero, and is named by its position in the list.
-part proofs/solver, proofs/freedom
+part proofs/solver, proofs/freedom, proofs/disputes
 
 import big { Integer }
 import ./formula { Formula, millimeter, only_fixed }
@@ -54,11 +54,36 @@ pub spec fn Overlap.is_within(self, equation_count: Int) -> Bool {
 
 // Whether a choice of equations has all of each conflict, and all or none of each repeat.
 pub spec fn encloses_conflicts(is_chosen: [Bool], overlaps: [Overlap]) -> Bool {
-  every overlap in overlaps {
-    if overlap.is_within(is_chosen.size) {
-      (overlap.gap.top() == 0 or is_chosen[overlap.equation])
-        and every source in overlap.sources { is_chosen[source] == is_chosen[overlap.equation] }
+  every overlap in overlaps { overlap.is_enclosed(is_chosen) }
+}
+
+pub spec fn Overlap.is_enclosed(self, is_chosen: [Bool]) -> Bool {
+  if @is_within(is_chosen.size) {
+    (@gap.top() == 0 or is_chosen[@equation])
+      and every source in @sources { is_chosen[source] == is_chosen[@equation] }
+  } else {
+    true
+  }
+}
+
+// Whether any equations that can hold together can also hold along with all that aren't chosen.
+pub spec fn rest_conflict_with_nothing(is_chosen: [Bool], equations: [Formula]) -> Bool {
+  every point: Point {
+    if point.of(millimeter) != 0 {
+      any other: Point { adds_the_rest(other, point, is_chosen, equations) }
     }
+  }
+}
+
+// Whether `other` meets each equation that `point` does, and each that isn't chosen.
+pub spec fn adds_the_rest(
+  other: Point,
+  point: Point,
+  is_chosen: [Bool],
+  equations: [Formula],
+) -> Bool {
+  other.of(millimeter) != 0 and every index, equation in equations {
+    if equation.sum.at(point) == 0 or is_chosen.get(index) == false { equation.sum.at(other) == 0 }
   }
 }
 
@@ -90,15 +115,34 @@ pub fn solve(equations: [Formula], unknown_count: Size) -> Solution {
     overlap.gap.top() == 0 or overlap.is_impossible(equations)
   }
 
+  // No conflict is missed.
+  claim every overlap in result.overlaps { overlap.is_within(equations.size) }
+  claim every is_chosen: List<Bool> {
+    if is_chosen.size == equations.size and encloses_conflicts(is_chosen, result.overlaps) {
+      rest_conflict_with_nothing(is_chosen, equations)
+    }
+  }
+
   var system = System { equations }, overlaps = List<Overlap>()
   for index in 0..equations.size {
     // The rows stand in for all the equations that have been met.
     invariant is_echelon(system.rows) and covers(system.rows, equations[..index])
+    invariant are_from_before(system.rows, index) and account_for(system.rows, overlaps, index)
+    invariant every overlap in overlaps { overlap.is_explained(equations) }
 
     if system.meet(index) is some(overlap) { overlaps.push(overlap) }
   }
 
   spec rows = system.rows
+  prove is_complete(rows, overlaps, equations)
+  prove every is_chosen: List<Bool> {
+    if is_chosen.size == equations.size and encloses_conflicts(is_chosen, overlaps) {
+      rest_conflict_with_nothing(is_chosen, equations)
+    }
+  } by {
+    no_conflict_is_missed(rows, overlaps, is_chosen, equations)
+  }
+
   answers = system.answers(unknown_count)
   prove every unknown, answer in answers {
     answer.formula.is_fixed() or any change: Point { is_leeway(change, unknown, equations) }
@@ -124,9 +168,23 @@ fn System.meet(edit self, index: Size) -> Overlap? {
     }
   }
 
+  claim every earlier: Int {
+    if has_row_from(old @rows, earlier) { has_row_from(@rows, earlier) }
+  }
+
+  claim if are_from_before(old @rows, index) {
+    are_from_before(@rows, index + 1)
+      and if result is some(overlap) {
+        overlap.equation == index and overlap.is_explained(@equations)
+      } else {
+        has_row_from(@rows, index)
+      }
+  }
+
   var row = Row { sum: @equations[index].sum, sources: Linear.variable(index) }
   while row.last_unknown() is some(unknown) {
     invariant row.follows(@equations)
+    invariant if are_from_before(@rows, index) { row.sources.ends_in(index) }
     invariant every point: Point {
       if rows_hold(@rows, point) and row.sum.at(point) == 0 { @equations[index].sum.at(point) == 0 }
     }
@@ -140,7 +198,9 @@ fn System.meet(edit self, index: Size) -> Overlap? {
   }
 
   proof row_holds_with_sources(row, @equations)
-  row.overlap(index, @equations[index])
+  overlap = row.overlap(index, @equations[index])
+  prove if are_from_before(@rows, index) { row.explains(overlap, @equations) }
+  overlap
 }
 
 // Substitutes each row into the later ones, so that just its own unknown and free ones are left.
@@ -197,6 +257,10 @@ fn Row.without(self, unknown: Size, other: Row) -> Row {
     }
   }
 
+  claim every last: Int {
+    if @sources.ends_in(last) and other.sources.is_below(last) { result.sources.ends_in(last) }
+  }
+
   a = other.sum.coefficient(unknown)
   b = @sum.coefficient(unknown).neg()
   sum = combine(a, @sum, b, other.sum)
@@ -214,6 +278,8 @@ fn Row.in_lowest_terms(take self) -> Row {
       if (old self).balances(x, y) { result.balances(x, y) }
     }
   }
+
+  claim result.sources.has_variables_of((old self).sources)
 
   factor = @sources.common_factor_with(@sum.common_factor_with(Integer.from_int(0)))
   if factor.to_int() == 1 { return self }
@@ -239,6 +305,8 @@ fn Row.solved_for(self, unknown: Size) -> Answer {
 // Describes a row that has no unknowns left.
 fn Row.overlap(self, index: Size, equation: Formula) -> Overlap {
   require @last_unknown() is none
+  claim result.equation == index
+  claim (result.gap.top() == 0) == (@sum.coefficient(millimeter).value() == 0)
   claim result.sources == @source_list()
   claim every point: Point {
     if @sum.at(point) == 0 { result.gap.top() == 0 or point.of(millimeter) == 0 }

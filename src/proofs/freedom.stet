@@ -4,11 +4,7 @@ part of solver
 // unknown, leaves the variables before it alone, and moves each later one as its row demands.
 
 spec fn is_echelon(rows: Map<Size, Row>) -> Bool {
-  every key, row in rows { row.ends_in(key) }
-}
-
-spec fn Row.ends_in(self, unknown: Int) -> Bool {
-  @sum.terms.size > 0 and @sum.terms[@sum.terms.size - 1].index == unknown
+  every key, row in rows { row.sum.ends_in(key) }
 }
 
 spec fn rows_hold(rows: Map<Size, Row>, point: Point) -> Bool {
