@@ -1,4 +1,6 @@
 // Turns a plan's statements into numbered unknowns and equations between them.
+part proofs/design
+
 import big { Integer }
 import ./assemblies { expanded }
 import ./formula { Formula }
@@ -18,6 +20,13 @@ pub data Design {
 // Its sizes are the variables from `first_variable` on, one for each axis.
 pub data Part { name: Text, count: Integer, first_variable: Size }
 
+// Whether the variables from `first` on have a part's name, as in `side.width`.
+pub spec fn are_sizes_of(name: Str, variables: [Text], first: Int) -> Bool {
+  0 < first
+    and first + axes.size <= variables.size
+    and every at, axis in axes { variables[first + at] == "{name}.{axis}" }
+}
+
 // `difference` is the left side minus the right.
 pub data Equation { place: Place, difference: Formula }
 
@@ -31,11 +40,29 @@ type Builder {
 
 // All names are declared first, so that a line can use one that's declared further down.
 pub fn design_of(plan: Plan) -> Design {
+  claim if succeeds {
+    every part in result.parts {
+      are_sizes_of(part.name, result.variables, part.first_variable)
+    }
+  }
+
+  claim if succeeds {
+    every i in 1..result.variables.size {
+      every j in 1..i { result.variables[i] != result.variables[j] }
+    }
+  }
+
   statements = expanded(plan)
   var builder = Builder {}
   builder.declare_all(statements)
   builder.copies[""] = Integer.from_int(1)
-  for statement in statements {
+  for at, statement in statements {
+    invariant builder.has_sizes(statements, statements.size)
+    invariant builder.parts.size == part_count(statements[..at])
+    invariant every part in builder.parts {
+      are_sizes_of(part.name, builder.names.variables, part.first_variable)
+    }
+
     builder.carry_out(statement) catch TooDeep {} {
       fail statement.place.mistake("this is nested too deeply")
     }
@@ -46,14 +73,29 @@ pub fn design_of(plan: Plan) -> Design {
 }
 
 fn Builder.declare_all(edit self, statements: [Statement]) {
+  claim if succeeds { @has_sizes(statements, statements.size) }
+
   top_level_first = statements.sorted_by(statement => not statement.place.scope.is_empty())
   for statement in top_level_first { @declare(statement) }
 
   @length_count = @names.variables.size - 1
-  for statement in statements {
-    :part(name, _) = statement.kind else continue
-    for axis in axes { @names.declare_unknown("{name}.{axis}", statement.place) }
+  for at, statement in statements {
+    invariant @has_sizes(statements, at)
+    invariant @names.variables.size == next_sizes(statements[..at], @length_count)
+
+    if statement.kind is :part(name, _) { declare_sizes(edit @names, name, statement.place) }
   }
+}
+
+fn declare_sizes(edit names: Names, part: Str, place: Place) {
+  spec before = old names.variables
+  claim if succeeds {
+    before.is_prefix_of(names.variables)
+      and names.variables.size == before.size + axes.size
+      and are_sizes_of(place.qualify(part), names.variables, before.size)
+  }
+
+  for axis in axes { names.declare_unknown("{part}.{axis}", place) }
 }
 
 fn Builder.declare(edit self, statement: Statement) {
@@ -69,6 +111,19 @@ fn Builder.declare(edit self, statement: Statement) {
 }
 
 fn Builder.carry_out(edit self, statement: Statement) {
+  claim (old @names.variables).is_prefix_of(@names.variables)
+  claim if succeeds {
+    if statement.kind is :part(name, _) {
+      @parts.size == (old @parts).size + 1
+        and (old @parts).is_prefix_of(@parts)
+        and @parts[@parts.size - 1].name == statement.place.qualify(name)
+        and @parts[@parts.size - 1].first_variable
+          == 1 + @length_count + axes.size * (old @parts).size
+    } else {
+      @parts == old @parts
+    }
+  }
+
   place = statement.place
   match statement.kind {
     :equation(sides) => @equate(sides, place)
@@ -92,6 +147,8 @@ fn Builder.add_part(edit self, name: Str, take count: Integer) {
 }
 
 fn Builder.equate(edit self, sides: [Expression], place: Place) {
+  claim (old @names.variables).is_prefix_of(@names.variables)
+
   lengths = sides.map(side => @names.length_of(side, place))
   for at in 1..lengths.size {
     @equations.push(Equation { place, difference: lengths[at - 1].minus(lengths[at]) })

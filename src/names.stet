@@ -23,21 +23,57 @@ pub type Names {
   // under way, its value here is none.
   values: Map<Text, Quantity?> = Map(),
 }
+  // A name stands for the variable that's listed under it, and no two variables share a name.
+  claim @variables.size > 0
+  claim every name, declaration in @declarations {
+    if declaration.meaning is :unknown(variable) {
+      0 < variable < @variables.size and @variables[variable] == name
+    }
+  }
+
+  claim every variable in 1..@variables.size {
+    @declarations.get(@variables[variable]) is some(declaration)
+      and declaration.meaning == :unknown(variable)
+  }
+
+spec fn Names.is_under_way(self, name: Str) -> Bool {
+  @values.get(name) is some(value) and value is none
+}
+
+// Whether variables have only been added, and no definition that's under way has been touched.
+spec fn Names.builds_on(self, before: Names) -> Bool {
+  before.variables.is_prefix_of(@variables) and every name: Text {
+    if before.is_under_way(name) {
+      @is_under_way(name) and @declarations.get(name) == before.declarations.get(name)
+    }
+  }
+}
 
 pub fn Names.new() -> Names { Names {} }
 
 pub fn Names.declare(edit self, name: Str, place: Place, take meaning: Meaning) {
+  require meaning is not :unknown(_)
+
+  full_name = @new_name(name, place)
+  @declarations[full_name] = Declaration { place, meaning }
+}
+
+pub fn Names.declare_unknown(edit self, name: Str, place: Place) {
+  claim if succeeds { @variables == old @variables + [place.qualify(name)] }
+
+  full_name = @new_name(name, place)
+  @declarations[full_name] = Declaration { place, meaning: :unknown(@variables.size) }
+  @variables.push(full_name)
+}
+
+// Returns the full name for a declaration, unless that's taken.
+fn Names.new_name(self, name: Str, place: Place) -> Text {
   full_name = place.qualify(name)
   if @declarations.get(full_name) is some(other) {
     fail place.mistake("`{name}` is also declared on line {other.place.line}")
   }
 
-  @declarations[full_name] = Declaration { place, meaning }
-}
-
-pub fn Names.declare_unknown(edit self, name: Str, place: Place) {
-  @declare(name, place, :unknown(@variables.size))
-  @variables.push(place.qualify(name))
+  full_name
 }
 
 // A plain 0 will do for a length, since it's the same in any unit.
@@ -65,6 +101,7 @@ pub fn Names.is_length(edit self, name: Str, place: Place) -> Bool {
 
 fn Names.evaluate(edit self, expression: Expression, place: Place) -> Quantity {
   max_depth 4000  // This keeps the stack from overflowing.
+  claim @builds_on(old self)
 
   match expression {
     :number(number) => :number(number)
@@ -93,6 +130,8 @@ fn Names.full_name(self, name: Str, place: Place) -> Text {
 }
 
 fn Names.look_up(edit self, written: Str, place: Place) -> Quantity {
+  claim @builds_on(old self)
+
   name = @full_name(written, place)
   declaration = @declarations.get(name) else fail place.mistake("`{written}` isn't declared")
   match declaration.meaning {
@@ -123,6 +162,10 @@ fn Names.look_up(edit self, written: Str, place: Place) -> Quantity {
 }
 
 fn Names.defined_value(edit self, name: Str, expression: Expression, place: Place) -> Quantity {
+  claim @builds_on(old self)
+  claim @declarations.get(name) == (old @declarations).get(name)
+  claim if (old self).is_under_way(name) { fails }
+
   if @values.get(name) is some(started) {
     return started else fail place.mistake("`{name}` is defined in terms of itself")
   }
