@@ -16,7 +16,7 @@ pub data Findings { statuses: List<Status>, conflicts: List<Overlap>, is_dispute
 
 // Whether a status says just what an answer does, unless the answer has a source that's in dispute.
 pub spec fn Status.describes(self, answer: Answer, is_disputed: [Bool]) -> Bool {
-  is_trusted = every source in answer.sources { is_disputed.get(source) == false }
+  is_trusted = every source in answer.sources { is_disputed.get(source) != true }
   formula = answer.formula
   match self {
     :known(length) => is_trusted and formula.is_fixed() and every point: Point {

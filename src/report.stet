@@ -1,29 +1,22 @@
-// Works a plan out, and writes what the user reads. Nothing here uses a port.
+// Writes what the user reads about a plan. Nothing here uses a port.
 import unicode
-import ./blank { Blank }
-import ./design { Design, Part, design_of }
-import ./findings { Findings, Status, findings_of }
 import ./formula { Formula }
 import ./fraction { Fraction }
+import ./outcome { Outcome, sizes_of, work_out }
 import ./parser { parse }
 import ./rounding { Rounding }
-import ./solver { Solution, solve }
+import ./solver { Solution }
 import ./syntax { Plan, axes }
 
-// A plan is finished if everything in it is known, and nothing is wrong.
 pub data Report { text: Text, is_finished: Bool }
 
-type Writer { plan: Plan, design: Design, findings: Findings, rounding: Rounding }
+type Writer { plan: Plan, outcome: Outcome, rounding: Rounding }
 
 pub fn report_on(text: Str, show_steps: Bool = false) -> Report {
   plan = parse(text)
-  design = design_of(plan)
-  equations = design.equations.map(equation => equation.difference)
-  solution = solve(equations, design.variables.size - 1)
-  findings = findings_of(solution, equations.size)
-  var writer = Writer { rounding: Rounding(plan.tape), plan, design, findings }
+  var writer = Writer { rounding: Rounding(plan.tape), outcome: work_out(plan), plan }
   sections = [
-    if show_steps { writer.steps(solution) } else { "" },
+    if show_steps { writer.steps() } else { "" },
     writer.cut_list(),
     writer.lengths(),
     writer.footnotes(),
@@ -33,33 +26,24 @@ pub fn report_on(text: Str, show_steps: Bool = false) -> Report {
   ]
   Report {
     text: sections.filter(each => not each.is_empty()).join("\n"),
-    is_finished: writer.is_finished(),
+    is_finished: writer.outcome.is_finished(),
   }
-}
-
-fn Writer.is_finished(self) -> Bool {
-  @findings.conflicts.is_empty()
-    and @findings.statuses.all(status => status is :known(_))
-    and @design.parts.all(part => Blank.of(@sizes_of(part)) is not none)
-}
-
-fn Writer.sizes_of(self, part: Part) -> List<Status> {
-  copy @findings.statuses[part.first_variable..part.first_variable + axes.size]
 }
 
 // Says what each statement settled when it was met. A length is settled by the last of its sources.
-fn Writer.steps(self, solution: Solution) -> Text {
+fn Writer.steps(self) -> Text {
+  solution = @outcome.solution
   var events = Map<Text, List<Text>>()
-  for equation in 0..@design.equations.size { events[@quote(equation)] = [] }
+  for equation in 0..@outcome.design.equations.size { events[@quote(equation)] = [] }
 
-  for variable in 1..=@design.length_count {
-    :known(length) = @findings.statuses[variable] else continue
-    event = "{@design.variables[variable]} = {@plan.tape.exact_text(length)}"
+  for variable in 1..=@outcome.design.length_count {
+    :known(length) = @outcome.findings.statuses[variable] else continue
+    event = "{@outcome.design.variables[variable]} = {@plan.tape.exact_text(length)}"
     events[@quote(last_source(solution, variable, 1))].push(event)
   }
 
-  for part in @design.parts {
-    if Blank.of(@sizes_of(part)) is none { continue }
+  for cut in @outcome.cuts {
+    part = cut.part
     events[@quote(last_source(solution, part.first_variable, axes.size))].push(
       "{part.name} can be cut"
     )
@@ -82,10 +66,9 @@ fn last_source(solution: Solution, first_variable: Size, count: Size) -> Size {
 
 fn Writer.cut_list(edit self) -> Text {
   var rows: List<List<Text>> = [["Qty", "Part", "Length", "Width", "Thickness"]]
-  for part in @design.parts {
-    blank = Blank.of(@sizes_of(part)) else continue
-    var row: List<Text> = ["{part.count}", part.name]
-    for size in blank.sizes { row.push(@rounding.show(size)) }
+  for cut in @outcome.cuts {
+    var row: List<Text> = ["{cut.part.count}", cut.part.name]
+    for size in cut.blank.sizes { row.push(@rounding.show(size)) }
     rows.push(row)
   }
 
@@ -96,9 +79,9 @@ fn Writer.cut_list(edit self) -> Text {
 // Says why each of the other parts isn't on the cut list.
 fn Writer.held_parts(self) -> Text {
   var rows = List<List<Text>>()
-  for part in @design.parts {
+  for part in @outcome.design.parts {
     var reasons = List<Text>(), is_refused = false
-    for at, status in @sizes_of(part) {
+    for at, status in sizes_of(part, @outcome.findings) {
       match status {
         :known(size) => if size.sign() <= 0 {
           reasons.push("{axes[at]} comes to {@plan.tape.exact_text(size)}")
@@ -118,9 +101,9 @@ fn Writer.held_parts(self) -> Text {
 
 fn Writer.lengths(edit self) -> Text {
   var rows = List<List<Text>>()
-  for variable in 1..=@design.length_count {
-    name = @design.variables[variable]
-    match @findings.statuses[variable] {
+  for variable in 1..=@outcome.design.length_count {
+    name = @outcome.design.variables[variable]
+    match @outcome.findings.statuses[variable] {
       :known(length) => rows.push([name, @rounding.show(length)])
       :disputed => rows.push([name, "in dispute"])
       :free | :tied(_) => {}
@@ -136,8 +119,8 @@ fn Writer.footnotes(self) -> Text {
 
 fn Writer.free_lengths(self) -> Text {
   var rows = List<List<Text>>()
-  for variable, status in @findings.statuses {
-    name = @design.variables[variable]
+  for variable, status in @outcome.findings.statuses {
+    name = @outcome.design.variables[variable]
     match status {
       :free => rows.push([name, "could be anything"])
       :tied(formula) => rows.push([name, "= {@formula_text(formula)}"])
@@ -145,14 +128,14 @@ fn Writer.free_lengths(self) -> Text {
     }
   }
 
-  missing = @findings.statuses.count(status => status is :free)
+  missing = @outcome.findings.statuses.count(status => status is :free)
   section("Still free, for want of {missing.with_noun("equation", "equations")}", rows)
 }
 
 // Writes a formula exactly, as it could be typed in a plan. What's added comes first.
 fn Writer.formula_text(self, formula: Formula) -> Text {
   var terms = formula.multiples().map(((variable, times)) => {
-    (times.sign() < 0, multiple_text(times.abs(), @design.variables[variable]))
+    (times.sign() < 0, multiple_text(times.abs(), @outcome.design.variables[variable]))
   })
 
   fixed = formula.fixed_part()
@@ -184,7 +167,7 @@ fn multiple_text(times: Fraction, name: Str) -> Text {
 // Lists each statement that was set aside, with the earlier ones that it contradicts.
 fn Writer.conflicts(self) -> Text {
   var rows = List<List<Text>>(), named = Set<Text>()
-  for conflict in @findings.conflicts {
+  for conflict in @outcome.findings.conflicts {
     statement = @quote(conflict.equation)
     sources = Set.of(conflict.sources.map(source => @quote(source))).keys()
     others = sources.filter(source => source != statement)
@@ -196,7 +179,7 @@ fn Writer.conflicts(self) -> Text {
   }
 
   var unnamed = Set<Text>()
-  for equation, is_disputed in @findings.is_disputed {
+  for equation, is_disputed in @outcome.findings.is_disputed {
     if is_disputed and not named.has(@quote(equation)) { _ = unnamed.add(@quote(equation)) }
   }
 
@@ -210,7 +193,7 @@ fn Writer.conflicts(self) -> Text {
 
 // Returns the line that an equation came from.
 fn Writer.quote(self, equation: Size) -> Text {
-  place = @design.equations[equation].place
+  place = @outcome.design.equations[equation].place
   scope = if place.scope.is_empty() { "" } else { ", in {place.scope}" }
   "line {place.line}{scope}: {@plan.lines[place.line - 1]}"
 }
