@@ -30,12 +30,50 @@ test "assemblies may come to the limit on statements, and no more" {
   }
 }
 
+test "each argument counts toward the limit" {
+  plan = parse("assembly a(b, c) \{\n}\nuse x: a(1, 2)")
+  expect expanded(plan, 2).size == 3
+  expect expanded(plan, 1) fails Mistake { line: 3, .. }
+}
+
 test "assemblies may be nested 1,000 deep, and no more" {
   expect expanded(tower(999, ["u"])).size == 1001
   expect expanded(tower(1000, ["u"])) fails Mistake {
     line: 6,
     message: "this is nested too deeply",
   }
+}
+
+// The low limit stops an assembly that does contain itself from filling the memory.
+fn refusal(text: Str) -> Text {
+  _ = expanded(parse(text), 100) catch mistake { return "{mistake.line}: {mistake.message}" }
+  "none"
+}
+
+test "an assembly can't contain itself, whatever else it uses first" {
+  expect refusal("""
+    assembly leaf \{
+    }
+    assembly tree \{
+      use first: leaf
+      use second: tree
+    }
+    use top: tree
+    """)
+    == "5: `tree` can't contain itself (in `top`)"
+  expect refusal("""
+    assembly leaf \{
+    }
+    assembly hen \{
+      use a: egg
+    }
+    assembly egg \{
+      use b: leaf
+      use c: hen
+    }
+    use top: hen
+    """)
+    == "8: `hen` can't contain itself (in `top.a`)"
 }
 
 const plans_for_each_seed = 5

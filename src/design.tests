@@ -99,6 +99,7 @@ test "an assembly has to be closed, defined once, and used properly" {
   expect complaint("assembly a(b, b) \{\n}") == "1: two parameters have the same name"
   expect complaint("use x: a") == "1: there's no assembly called `a`"
   expect complaint("assembly a(b) \{\n}\nuse x: a()") == "3: `a` takes 1 argument, not 0"
+  expect complaint("assembly a(b) \{\n}\nuse x: a(1, 2)") == "3: `a` takes 1 argument, not 2"
   expect complaint("assembly a(b) \{\n}\nuse x: a(c)") == "3: `c` isn't declared"
   expect complaint("assembly a(b) \{\n}\nuse x: a(x.b)") == "3: `x.b` is defined in terms of itself"
   expect complaint("assembly a \{\nuse y: a\n}\nuse x: a") == "2: `a` can't contain itself (in `x`)"
@@ -138,30 +139,4 @@ test "a name that's missing from an assembly's own use or part isn't looked for 
     use box: outer
     """
   expect complaint(plan) == "9: `{missing}` isn't declared (in `box`)"
-}
-
-test "an assembly can't contain itself, whatever else it uses first" {
-  expect complaint("""
-    assembly leaf \{
-    }
-    assembly tree \{
-      use first: leaf
-      use second: tree
-    }
-    use top: tree
-    """)
-    == "5: `tree` can't contain itself (in `top`)"
-  expect complaint("""
-    assembly leaf \{
-    }
-    assembly hen \{
-      use a: egg
-    }
-    assembly egg \{
-      use b: leaf
-      use c: hen
-    }
-    use top: hen
-    """)
-    == "8: `hen` can't contain itself (in `top.a`)"
 }

@@ -55,6 +55,26 @@ test "what's free is listed, with what follows from it" {
   ]
 }
 
+test "a length at the top is left free before an assembly's, wherever it's declared" {
+  plan = "assembly box \{\nlet inside = width - 5mm\n}\nuse a: box\nlet width"
+  expect rows_of(plan, "Still free") == ["width could be anything", "a.inside = width - 5mm"]
+}
+
+test "a length in dispute isn't counted as wanting an equation" {
+  expect rows_of("let a, b = 1mm\nb = 2mm", "Still free, for want of 1 equation")
+    == ["a could be anything"]
+}
+
+test "the footnotes say which step the lengths were rounded to" {
+  step = each("1/32in", "0.5mm", "2cm", "1/8ft")
+  expect rows_of("tape {step}\nlet a = 100.1mm", "Rounded to the nearest {step}\n").size == 1
+}
+
+test "a refused size is given exactly, though it's between two marks" {
+  expect rows_of("part a: 9mm by -3.3mm by 9mm", "Not on the cut list")
+    == ["a refused width comes to -3.3mm"]
+}
+
 test "a conflict names its statements, and spoils just the lengths that rest on them" {
   plan = """
     let ply = 18mm

@@ -35,5 +35,11 @@ expect_text out 'is off by 2.1mm'
 expect_exit 2 "$PROGRAM" missing
 expect_text err 'no such file or folder'
 
+# A cut list that couldn't be written mustn't look finished.
+if [ -w /dev/full ]; then
+  expect_exit 3 sh -c '"$PROGRAM" "$1" > /dev/full' sh "$example"
+  expect_text err 'the output is incomplete'
+fi
+
 expect_exit 0 "$PROGRAM" --help
 expect_text out usage
