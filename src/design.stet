@@ -27,8 +27,9 @@ pub spec fn are_sizes_of(name: Str, variables: [Text], first: Int) -> Bool {
     and every at, axis in axes { variables[first + at] == "{name}.{axis}" }
 }
 
-// `difference` is the left side minus the right.
-pub data Equation { place: Place, difference: Formula }
+// `difference` is the left side minus the right. In `a = b = c`, `b = c` is chained to the equation
+// before it.
+pub data Equation { place: Place, difference: Formula, is_chained: Bool }
 
 type Builder {
   names: Names = Names(),
@@ -151,6 +152,7 @@ fn Builder.equate(edit self, sides: [Expression], place: Place) {
 
   lengths = sides.map(side => @names.length_of(side, place))
   for at in 1..lengths.size {
-    @equations.push(Equation { place, difference: lengths[at - 1].minus(lengths[at]) })
+    difference = lengths[at - 1].minus(lengths[at])
+    @equations.push(Equation { place, difference, is_chained: at > 1 })
   }
 }

@@ -4,7 +4,7 @@ import ./matrices { FewSamples, Sample, disputed, unknown_count }
 import ./solver { solve }
 
 fn findings_for(rows: [List<Int>]) -> Findings {
-  findings_of(solve(rows.map(row => equation_of(row)), unknown_count), rows.size)
+  findings_of(solve(rows.map(row => equation_of(row)), unknown_count), rows.map(_ => false))
 }
 
 test "each kind of status" {

@@ -3,7 +3,7 @@ part proofs/outcome
 
 import ./blank { Blank }
 import ./design { Design, Part, are_sizes_of, design_of }
-import ./findings { Findings, Status, findings_of }
+import ./findings { Findings, Status, findings_of, keeps_chains_whole }
 import ./formula { Formula, millimeter }
 import ./fraction { Fraction }
 import ./linear { Point }
@@ -85,6 +85,13 @@ pub fn work_out(plan: Plan) -> Outcome {
       and rest_conflict_with_nothing(result.findings.is_disputed, result.equations())
   }
 
+  claim if succeeds {
+    keeps_chains_whole(
+      result.findings.is_disputed,
+      result.design.equations.map(each => each.is_chained),
+    )
+  }
+
   // A conflict is reported just when the equations can't all hold.
   claim if succeeds {
     every conflict in result.findings.conflicts { conflict.is_impossible(result.equations()) }
@@ -115,7 +122,7 @@ pub fn work_out(plan: Plan) -> Outcome {
   design = design_of(plan)
   equations = design.equations.map(equation => equation.difference)
   solution = solve(equations, design.variables.size - 1)
-  findings = findings_of(solution, equations.size)
+  findings = findings_of(solution, design.equations.map(equation => equation.is_chained))
   cuts = cuts_of(design.parts, findings)
   outcome = Outcome { design, solution, findings, cuts }
   prove every variable, status in outcome.findings.statuses {

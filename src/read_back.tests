@@ -1,7 +1,9 @@
 // Writes drawn equations as a plan, reads each part of its report back, and asks the model about
 // it.
 import ./fraction { Fraction }
-import ./matrices { FewSamples, agreeing, can_all_hold, disputed, implies, row_for, settles }
+import ./matrices {
+  FewSamples, Sample, agreeing, can_all_hold, disputed, implies, row_for, settles,
+}
 import ./printed { exact_length, read_formula, read_length, table_of }
 import ./report { report_on }
 
@@ -163,6 +165,37 @@ test "the conflicts quote just the disputed lines, and say how far off each is" 
       moved[0] += change
       implies(agreeing(case.rows[..equation]), moved)
     })
+  }
+}
+
+// With a chain's three pairs, these are as many rows as `disputed` can try.
+type Others = List<Sample> where it.size <= 4
+
+fn side_text(row: [Int]) -> Text {
+  "{row[0]}cm + {row[1]} * a + {row[2]} * b + {row[3]} * c + {row[4]} * d"
+}
+
+test "a chain says that each of its sides equals every other" (
+  sides: [Sample; 3],
+  others: Others,
+  place: u8,
+) {
+  chain = sides.map(side => side.row())
+  var rows = others.map(sample => sample.row()), lines = rows.map(row => "{side_text(row)} = 0")
+  lines.insert(Int(place) % (lines.size + 1), chain.map(side => side_text(side)).join(" = "))
+  for (left, right) in [(0, 1), (1, 2), (0, 2)] {
+    rows.push(List.filled_by(names.size + 1, at => chain[left][at] - chain[right][at]))
+  }
+
+  var trusted = List<List<Int>>()
+  for at, is_disputed in disputed(rows) {
+    if not is_disputed { trusted.push(rows[at]) }
+  }
+
+  lengths = table_of(report_on("let a, b, c, d\n{lines.join("\n")}").text, "Lengths")
+  for at, name in names {
+    is_known = lengths.any(row => row[0] == name and row[1] != "in dispute")
+    expect is_known == settles(trusted, row_for(at + 1))
   }
 }
 

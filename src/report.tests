@@ -155,6 +155,18 @@ test "a conflict holds back only the parts that rest on it" {
   expect rows_of(plan, "Not on the cut list") == ["a waiting length is in dispute"]
 }
 
+test "no size is taken from one `=` of a chain while another is in a conflict" {
+  chain = each(
+    "rail.length = 700mm = 750mm",
+    "750mm = 700mm = rail.length",
+    "rail.length = 700mm = niche",
+    "rail.length = 700mm = 700mm = 700mm = niche",
+  )
+  plan = "let niche = 750mm\npart rail: ? by 2mm by 3mm\n{chain}\npart peg: 4mm by 5mm by 6mm"
+  expect rows_of(plan, "Cut list")[1..] == ["1 peg 4mm 5mm 6mm"]
+  expect rows_of(plan, "Not on the cut list") == ["rail waiting length is in dispute"]
+}
+
 const drawer = """
   assembly drawer(opening) \{
     let width
