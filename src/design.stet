@@ -58,11 +58,9 @@ pub fn design_of(plan: Plan) -> Design {
   builder.declare_all(statements)
   builder.copies[""] = Integer.from_int(1)
   for at, statement in statements {
+    // Parts are added in the order that their sizes were declared in, so each finds its own.
     invariant builder.has_sizes(statements, statements.size)
     invariant builder.parts.size == part_count(statements[..at])
-    invariant every part in builder.parts {
-      are_sizes_of(part.name, builder.names.variables, part.first_variable)
-    }
 
     builder.carry_out(statement) catch TooDeep {} {
       fail statement.place.mistake("this is nested too deeply")

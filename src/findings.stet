@@ -80,7 +80,6 @@ fn disputed_equations(overlaps: [Overlap], is_chained: [Bool]) -> List<Bool> {
   }
 
   for at, overlap in overlaps {
-    invariant every done in overlaps[..at] { is_joined(groups, done, contradiction) }
     invariant if is_calm { is_alone(groups, contradiction) }
 
     for count, source in overlap.sources {

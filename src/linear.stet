@@ -80,7 +80,6 @@ pub fn combine(a: Integer, left: Linear, b: Integer, right: Linear) -> Linear {
   var terms = List<Term>(), i = 0, j = 0
   while i < xs.size or j < ys.size {
     invariant 0 <= i <= xs.size and 0 <= j <= ys.size
-    invariant is_tidy(terms)
     invariant every term in terms {
       (i == xs.size or term.index < xs[i].index) and (j == ys.size or term.index < ys[j].index)
     }

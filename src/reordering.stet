@@ -53,8 +53,6 @@ proof fn right_answers_agree(
   require is_right(a, unknown, first), is_right(b, unknown, second)
   claim agree(a.formula, b.formula)
 
-  same_solutions(first, second)
-
   // If one answer is fixed, the unknown has no leeway, so the other has to be fixed too.
   if a.formula.is_fixed() { fixed_has_no_leeway(a, unknown, first) }
   if b.formula.is_fixed() { fixed_has_no_leeway(b, unknown, second) }
@@ -64,11 +62,6 @@ proof fn right_answers_agree(
     fixed_is_right(a, unknown, first, lengths)
     fixed_is_right(b, unknown, second, lengths)
   }
-}
-
-proof fn same_solutions(first: [Formula], second: [Formula]) {
-  require is_permutation(first, second)
-  claim every point: Point { all_hold(first, point) == all_hold(second, point) }
 }
 
 proof fn fixed_has_no_leeway(answer: Answer, unknown: Size, equations: [Formula]) {

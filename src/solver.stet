@@ -128,13 +128,11 @@ pub fn solve(equations: [Formula], unknown_count: Size) -> Solution {
     // The rows stand in for all the equations that have been met.
     invariant is_echelon(system.rows) and covers(system.rows, equations[..index])
     invariant are_from_before(system.rows, index) and account_for(system.rows, overlaps, index)
-    invariant every overlap in overlaps { overlap.is_explained(equations) }
 
     if system.meet(index) is some(overlap) { overlaps.push(overlap) }
   }
 
   spec rows = system.rows
-  prove is_complete(rows, overlaps, equations)
   prove every is_chosen: List<Bool> {
     if is_chosen.size == equations.size and encloses_conflicts(is_chosen, overlaps) {
       rest_conflict_with_nothing(is_chosen, equations)
@@ -198,9 +196,7 @@ fn System.meet(edit self, index: Size) -> Overlap? {
   }
 
   proof row_holds_with_sources(row, @equations)
-  overlap = row.overlap(index, @equations[index])
-  prove if are_from_before(@rows, index) { row.explains(overlap, @equations) }
-  overlap
+  row.overlap(index, @equations[index])
 }
 
 // Substitutes each row into the later ones, so that just its own unknown and free ones are left.

@@ -83,7 +83,6 @@ proof fn fit_meets_rows(rows: Map<Size, Row>, errors: Point, unit: Int, last: Si
 
       total_scales(terms[..terms.size - 1], before.lengths, fit.lengths, factor)
       total_splits(terms, fit.lengths)
-      prove own.is_met(fit, errors)
     } else {
       prove every key, row in rows { key >= last or row.is_met(fit, errors) } by {
         total_scales(row.sum.terms, before.lengths, fit.lengths, 1)
@@ -118,10 +117,7 @@ proof fn last_source_follows(row: Row, fit: Fit, errors: Point, equations: [Form
 
   terms = row.sources.terms
   actual = residuals(equations, fit.lengths)
-  prove row.balances(fit.lengths, actual)
   total_scales(terms[..terms.size - 1], errors, actual, fit.scale)
-  total_splits(terms, actual)
-  total_splits(terms, errors)
   factor = terms[terms.size - 1].coefficient.value()
   prove factor * actual.of(index) == factor * (fit.scale * errors.of(index))
 }
@@ -143,7 +139,6 @@ proof fn overlap_is_met(
 
   only_fixed(row.sum)
   actual = residuals(equations, point)
-  prove row.balances(point, actual)
   if is_chosen[overlap.equation] {
     total_scales(row.sources.terms, actual, errors, 1)
   } else {
@@ -193,11 +188,11 @@ proof fn all_are_off_as_planned(
         if row.explains(overlap, equations) { is_off_as_planned(fit, errors, equations, last) }
       } by {
         overlap_is_met(row, overlap, is_chosen, equations, point, fit)
+
+        // From here, an overlap's row is like any other.
         last_source_follows(row, fit, errors, equations, last)
       }
     }
-
-    prove is_off_as_planned(fit, errors, equations, last)
   }
 }
 

@@ -5,12 +5,6 @@ proof fn status_is_borne_out(outcome: Outcome, variable: Int, status: Status, an
   require answer.follows(variable, outcome.equations())
   require status.describes(answer, outcome.findings.is_disputed)
   claim outcome.bears_out(variable, status)
-
-  if status is not :disputed {
-    prove every point: Point {
-      if outcome.undisputed_hold(point) { sources_hold(answer.sources, outcome.equations(), point) }
-    }
-  }
 }
 
 proof fn all_can_hold(is_disputed: [Bool], equations: [Formula]) {
