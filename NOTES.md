@@ -9,6 +9,8 @@
 - **Does "as soon as enough is known" ask for output while the plan is still being read?** A later
   line may dispute a size, so the report is printed at the end. It lists each part whose own sizes
   are known, whatever else is free, and `--steps` shows the line that settled it.
+- **How large may a plan be?** The spec sets no limit. The ones at the end of this page only stop a
+  short plan from growing by doubling or squaring, and are far above what any cabinet needs.
 
 ## Rules that must always hold
 1. My lengths stay exact. Nothing is rounded until it's printed.

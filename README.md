@@ -63,25 +63,43 @@ on a statement that's in a conflict.
 
 ## What's proved, and what isn't
 
-These are proved for every run that finishes without a crash:
+The proofs start from the equations that a plan's text was turned into, and stop at the exact sizes
+that the report is written from. They cover every run that finishes without a crash. The main claims
+are on `work_out`, in src/outcome.stet.
 
-- Adding, subtracting, multiplying and dividing fractions is exact, at any size. That a common factor
-  really divides both numbers is checked each time a fraction is reduced.
-- The solver never guesses. Each value or formula that it gives follows from the equations it names.
-- The solver leaves a length without a value only if it could change and upset no equation.
-- The equations that the solver names in a conflict really can't all be true.
+- Adding, subtracting, multiplying and dividing fractions is exact, at any size. That a common
+  factor really divides both numbers is checked each time a fraction is reduced.
+- Each size on the cut list is above zero, and is the value of that part's own `length`, `width` or
+  `thickness`. No two unknowns have the same full name.
+- Nothing is guessed. Each of those sizes, and every other value or formula, follows from the
+  equations that aren't in dispute.
+- Those equations have no part in any conflict: whichever others can be true together can also be
+  true along with all of them. So no equations that agree with each other rule out a size on the cut
+  list.
+- A conflict is found just when the equations can't all be true, and the ones that it names really
+  can't.
+- A length is left free only if it could change and upset no equation, and is in dispute only if the
+  plan has a conflict. Every part whose sizes are known and above zero is on the cut list.
 - Reordering equations that agree doesn't change which lengths the solver settles, or their values,
   and it calls none of them a conflict.
-- A part passes the check for the cut list just when all its sizes are known and above zero.
-- A reading on the tape is within half a step of the exact length, and a length above zero never
-  reads as zero or less.
+- A reading on the tape is at the nearest mark, and a tie goes away from zero. A length that's less
+  than half a step from zero is left as it is, so none reads as zero or changes its sign.
 
 These are only tested:
 
-- Turning a plan's text into equations, including units and each assembly's own unknowns.
-- That every conflict is found, that it names no spare statement, and which lengths it puts in
-  dispute. These are compared with a separate model, on generated equations.
-- Writing the report from the solver's answers, including that a reading is on a mark, that every
-  rounding has a footnote, and how far off a conflict is.
-- That no plan crashes or hangs the program. 20,000 uses of an assembly take about a second. A chain
-  of lengths that each rest on the last takes memory by its square, about 200 MB for 2,000.
+- Turning a plan's text into equations and parts: units, arithmetic, counts, which equations form a
+  chain, and which unknown a name means inside an assembly. So it's only tested that one use's
+  unknowns never leak into another's, and that moving a plan's lines just reorders its equations.
+  Generated plans with nested assemblies are compared with a separate model, and shuffled.
+- That a conflict names no spare statement, that no more is put in dispute than has to be, and how
+  far off a conflict is. These are compared with a separate model, on generated equations.
+- Writing the report, including `--steps` and that every rounding has a footnote. On generated plans
+  and tapes, the printed lengths, footnotes and formulas are read back and compared with the model.
+- That a damaged copy of the example doesn't crash or hang the program, and that a plan over one of
+  the limits in NOTES.md is refused.
+
+Time and memory aren't bounded. 20,000 uses of an assembly take about a second, but a plan that's
+within the limits can still take very long, or run out of memory and stop with a trace and exit code
+102. A chain of lengths that each rest on the last takes memory by its square, about 200 MB for
+2,000, and 14 assemblies that each use the one before twice can make a chain that needs more than 4
+GB. A very long line in an assembly that's used tens of thousands of times can need as much.
