@@ -48,3 +48,7 @@ test "a mistake says what was wrong" {
   expect complaint("a + part") == "`part` is a keyword, so it can't be used as a name"
   expect complaint("(".repeat(2000)) == "too deep"
 }
+
+test "a decimal that starts with 0 can be divided by" {
+  expect read("3/0.75") == :product([number(3), :reciprocal(number(3, 4))])
+}
