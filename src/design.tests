@@ -140,3 +140,42 @@ test "a name that's missing from an assembly's own use or part isn't looked for 
     """
   expect complaint(plan) == "9: `{missing}` isn't declared (in `box`)"
 }
+
+// Each way to write a plain number, with its value in hundredths.
+table Spelling   | written: Str | hundredths: Int {
+  whole          | "3"          | 300
+  padded         | "04"         | 400
+  decimal        | "2.5"        | 250
+  below_one      | "0.75"       | 75
+  bare_point     | ".5"         | 50
+  trailing_point | "2."         | 200
+  mixed          | "1 1/4"      | 125
+  negative       | "-0.2"       | -20
+  grouped        | "(1/2)"      | 50
+  zero           | "0"          | 0
+  decimal_zero   | "0.0"        | 0
+}
+
+test "numbers multiply and divide by their values, however they're written and spaced" {
+  first = each(Spelling.all)
+  second = each(Spelling.all)
+  space = each("", " ")
+  operators = each(["*", "*"], ["*", "/"], ["/", "*"], ["/", "/"])
+
+  var text = "let a = 7mm", length = Fraction.of(7), is_by_zero = false
+  for at, number in [first, second] {
+    text.add("{space}{operators[at]}{space}{number.written}")
+    if operators[at] == "*" {
+      length = length.times(Fraction.of(number.hundredths, 100))
+    } else if number.hundredths == 0 {
+      is_by_zero = true
+    } else {
+      length = length.times(Fraction.of(100, number.hundredths))
+    }
+  }
+
+  expect complaint(text) == if is_by_zero { "1: can't divide by zero" } else { "none" }
+  if is_by_zero { return }
+
+  expect differences(text) == [Formula.variable(1).minus(Formula.fixed(length))]
+}
