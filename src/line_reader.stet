@@ -137,6 +137,7 @@ fn LineReader.fraction(edit self) -> Fraction? {
   top = try whole_number(ahead.eat_word(digits))
   if not ahead.eat("/") { return none }
   bottom = try whole_number(ahead.eat_while(digits))
+  if ahead.rest.starts_with(".") { return none }  // 3/0.75 is a division by a decimal.
   if bottom.is_zero() { fail @mistake("can't divide by zero") }
   @input = ahead
   Fraction(top, bottom)
