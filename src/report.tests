@@ -303,3 +303,8 @@ test "a damaged plan never crashes or hangs the program" (position: u16, new_byt
     () => report_on(bytes.utf8_lossy(), show_steps: true).text.size catch _ { 0 },
   )
 }
+
+test "a plan whose lines end in CR alone isn't taken for one long comment" {
+  expect rows_of("# A box\rpart lid: 1mm by 2mm by 3mm\r", "Cut list")
+    == ["Qty Part Length Width Thickness", "1 lid 1mm 2mm 3mm"]
+}
