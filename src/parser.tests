@@ -33,3 +33,33 @@ test "a line that isn't a statement is refused" {
   expect parse("tape 1mm\ntape 1mm") fails Mistake { line: 2, .. }
   expect parse("(".repeat(2000)) fails Mistake { line: 1, message: "this is nested too deeply" }
 }
+
+// These are all the ways that Unicode has to end a line.
+table Ending          | written: Str {
+  line_feed           | "\n"
+  windows             | "\r\n"
+  carriage_return     | "\r"
+  vertical_tab        | "\u{b}"
+  form_feed           | "\u{c}"
+  next_line           | "\u{85}"
+  line_separator      | "\u{2028}"
+  paragraph_separator | "\u{2029}"
+}
+
+data DrawnLine { has_statement: Bool, has_comment: Bool, ending: Ending }
+
+test "each statement is read, on its own line, however the lines end" (lines: List<DrawnLine>) {
+  var text = "", expected = List<Statement>()
+  for at, line in lines {
+    text.add(" ")  // Without this, a CR and an empty line's LF would be one ending.
+    if line.has_statement {
+      text.add("let x{at}")
+      expected.push(Statement { place: Place { line: at + 1 }, kind: :unknown("x{at}") })
+    }
+
+    if line.has_comment { text.add("# a note") }
+    text.add(line.ending.written)
+  }
+
+  expect parse(text).statements == expected
+}
