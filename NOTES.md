@@ -36,6 +36,7 @@
 - A `number` is a definition and not an equation, so it's never solved for or named in a conflict.
 - A plain `0` will do as a whole side of an equation. Every other length needs its unit.
 - `1-1/2in` is refused, since it reads as 1 minus half an inch. It's written `1 1/2in`.
+- A line, and so a comment, ends at any of Unicode's line endings: LF, CR LF, CR, a form feed and so on.
 - A length that isn't a part's size may be zero or negative.
 - Only the first mistake in a plan is reported. An assembly that's never used is checked only for
   its syntax.

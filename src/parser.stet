@@ -11,8 +11,18 @@ type Parser {
   tape: Tape? = none,
 }
 
+// Unicode's line endings, apart from LF. If one were missed, a comment could hide the next line.
+const line_endings: List<Text> = ["\r\n", "\r", "\u{b}", "\u{c}", "\u{85}", "\u{2028}", "\u{2029}"]
+
+// Returns the lines with no comments, and single spaces between their words.
+fn tidy_lines(text: Str) -> List<Text> {
+  var plain: Text = text.trim_prefix("\u{feff}")
+  for ending in line_endings { plain = plain.replace(ending, "\n") }
+  plain.lines().map(line => line.cut('#').0.words().list().join(" "))
+}
+
 pub fn parse(text: Str) -> Plan {
-  lines = text.trim_prefix("\u{feff}").lines().map(line => line.cut('#').0.words().list().join(" "))
+  lines = tidy_lines(text)
   var parser = Parser {}, is_imperial = false
   for index, line in lines {
     if line.is_empty() { continue }
