@@ -308,3 +308,13 @@ test "a plan whose lines end in CR alone isn't taken for one long comment" {
   expect rows_of("# A box\rpart lid: 1mm by 2mm by 3mm\r", "Cut list")
     == ["Qty Part Length Width Thickness", "1 lid 1mm 2mm 3mm"]
 }
+
+test "a conflict says which statement it means, on a line that has several" {
+  plan = "let ply = 18mm, height = 700mm\nply = 19mm\npart rail: height by 2mm by 3mm"
+  expect rows_of(plan, "Cut list")[1..] == ["1 rail 700mm 2mm 3mm"]
+  expect rows_of(plan, "Conflicts") == [
+    "line 2: ply = 19mm",
+    "is off by 1mm, given",
+    "line 1, for ply: let ply = 18mm, height = 700mm",
+  ]
+}
