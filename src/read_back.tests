@@ -1,5 +1,6 @@
 // Writes drawn equations as a plan, reads each part of its report back, and asks the model about
 // it.
+import ./drawn_plans { axis_names }
 import ./fraction { Fraction }
 import ./matrices {
   FewSamples, Sample, agreeing, can_all_hold, disputed, implies, row_for, settles,
@@ -225,4 +226,54 @@ test "each step comes at the first line that settles it" (samples: FewSamples, s
   listed = table_of(report, "Lengths").map(row => copy row[0])
     + table_of(report, "Cut list")[1..].map(row => copy row[1])
   expect told.sorted() == listed.sorted()
+}
+
+// The kinds of line that can hold several statements.
+type Holder = let_line | part_line | use_line
+
+// A row of the model, as one statement on such a line. `subject` is the length that it's for.
+data Held { line: Int, subject: Text }
+
+const box = "assembly box(length, width, thickness) \{\nlength = 0\nwidth = 0\nthickness = 0\n}"
+
+// Writes a line that says just that each row comes to zero. There are three rows at most.
+fn Holder.written(self, name: Str, rows: [List<Int>]) -> (Text, List<Text>) {
+  subjects = axis_names[..rows.size].map(axis => {
+    if self == :let_line { "{name}_{axis}" } else { "{name}.{axis}" }
+  })
+
+  sides = List.filled_by(3, at => rows.get(at).map(row => side_text(row)))
+  line = match self {
+    :let_line => {
+      items =
+        List.filled_by(rows.size, at => "{subjects[at]} = {subjects[at]} + {side_text(rows[at])}")
+      "let {items.join(", ")}"
+    }
+    :part_line => {
+      sizes = List.filled_by(3, at => sides[at].map(side => "{subjects[at]} + {side}") else "?")
+      "part {name}: {sizes.join(" by ")}"
+    }
+    :use_line => "use {name}: box({sides.map(side => side else "0mm").join(", ")})"
+  }
+
+  (line, subjects)
+}
+
+test "the conflicts name just the disputed statements, when they share lines" (
+  samples: FewSamples,
+  holders: [Holder; 3],
+) {
+  rows = samples.map(sample => sample.row())
+  var plan = "let a, b, c, d\n", statements = List<Held>()
+  for at, group in rows.chunks(3) {
+    (line, subjects) = holders[at].written("h{at}", group)
+    plan.add("{line}\n")
+    statements += subjects.map(subject => Held { line: at + 2, subject })
+  }
+
+  // A line that's quoted with no subject is named as a whole.
+  places = table_of(report_on("{plan}{box}").text, "Conflicts").map(row => "{row[0].cut(':').0}")
+  expect statements.map(each => {
+    places.has("line {each.line}") or places.has("line {each.line}, for {each.subject}")
+  }) == disputed(rows)
 }
