@@ -32,7 +32,8 @@
   lengths are in dispute. A length in dispute is shown with no value or formula.
 - A chain such as `a = b = c` says that each side equals every other, so if one `=` is in a conflict,
   no length is taken from the others. The sizes on a `part` line, the equations on a `let` line and the
-  arguments of a `use` are separate statements, so a conflict in one leaves the others alone.
+  arguments of a `use` are separate statements, so a conflict in one leaves the others alone. The report
+  then says which it means, as in `line 1, for ply: let ply = 18mm, height = 700mm`.
 - A `number` is a definition and not an equation, so it's never solved for or named in a conflict.
 - A plain `0` will do as a whole side of an equation. Every other length needs its unit.
 - `1-1/2in` is refused, since it reads as 1 minus half an inch. It's written `1 1/2in`.

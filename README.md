@@ -59,7 +59,8 @@ Lengths are written as `18mm`, `1.8cm`, `2m`, `3/4in`, `1 1/2"` or `6ft`, and ca
 added, subtracted, and multiplied or divided by numbers, with parentheses as usual.
 
 A part stays off the cut list, with the reason, if one of its sizes is free, is zero or less, or rests
-on a statement that's in a conflict.
+on a statement that's in a conflict. For this, each equation on a `let` line, each size on a `part`
+line and each argument of a `use` is a statement of its own.
 
 ## What's proved, and what isn't
 

@@ -28,8 +28,9 @@ pub spec fn are_sizes_of(name: Str, variables: [Text], first: Int) -> Bool {
 }
 
 // `difference` is the left side minus the right. In `a = b = c`, `b = c` is chained to the equation
-// before it.
-pub data Equation { place: Place, difference: Formula, is_chained: Bool }
+// before it. `subject` is the first side, if that's just a name. It always is on a `let`, `part` or
+// `use` line, so it tells that line's statements apart.
+pub data Equation { place: Place, subject: Text?, difference: Formula, is_chained: Bool }
 
 type Builder {
   names: Names = Names(),
@@ -149,8 +150,9 @@ fn Builder.equate(edit self, sides: [Expression], place: Place) {
   claim (old @names.variables).is_prefix_of(@names.variables)
 
   lengths = sides.map(side => @names.length_of(side, place))
+  subject: Text? = if sides[0] is :name(name) { name } else { none }
   for at in 1..lengths.size {
     difference = lengths[at - 1].minus(lengths[at])
-    @equations.push(Equation { place, difference, is_chained: at > 1 })
+    @equations.push(Equation { place, subject, difference, is_chained: at > 1 })
   }
 }

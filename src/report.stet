@@ -6,7 +6,7 @@ import ./outcome { Outcome, sizes_of, work_out }
 import ./parser { parse }
 import ./rounding { Rounding }
 import ./solver { Solution }
-import ./syntax { Plan, axes }
+import ./syntax { Place, Plan, axes }
 
 pub data Report { text: Text, is_finished: Bool }
 
@@ -166,10 +166,11 @@ fn multiple_text(times: Fraction, name: Str) -> Text {
 
 // Lists each statement that was set aside, with the earlier ones that it contradicts.
 fn Writer.conflicts(self) -> Text {
+  quotes = @disputed_quotes()
   var rows = List<List<Text>>(), named = Set<Text>()
   for conflict in @outcome.findings.conflicts {
-    statement = @quote(conflict.equation)
-    sources = Set.of(conflict.sources.map(source => @quote(source))).keys()
+    statement = quotes[conflict.equation]
+    sources = Set.of(conflict.sources.map(source => copy quotes[source])).keys()
     others = sources.filter(source => source != statement)
     gap = @plan.tape.exact_text(conflict.gap.abs())
     rows.push([statement])
@@ -178,11 +179,7 @@ fn Writer.conflicts(self) -> Text {
     named.extend(sources)
   }
 
-  var unnamed = Set<Text>()
-  for equation, is_disputed in @outcome.findings.is_disputed {
-    if is_disputed and not named.has(@quote(equation)) { _ = unnamed.add(@quote(equation)) }
-  }
-
+  unnamed = Set.of(quotes.values().filter(quote => not named.has(quote)))
   if not unnamed.is_empty() {
     rows.push(["These lead to the same conflicts by another way"])
   }
@@ -191,11 +188,33 @@ fn Writer.conflicts(self) -> Text {
   section("Conflicts", rows)
 }
 
+// Quotes each equation that's in dispute. If its line has other statements, which may be sound, the
+// quote says which one is meant.
+fn Writer.disputed_quotes(self) -> Map<Size, Text> {
+  var statement_counts = Map<Place, Int>(), quotes = Map<Size, Text>()
+  for equation in @outcome.design.equations {
+    if not equation.is_chained { statement_counts.increment(equation.place) }
+  }
+
+  for at, equation in @outcome.design.equations {
+    if not @outcome.findings.is_disputed[at] { continue }
+    quotes[at] = @quote(at, name_subject: statement_counts[equation.place] > 1)
+  }
+
+  quotes
+}
+
 // Returns the line that an equation came from.
-fn Writer.quote(self, equation: Size) -> Text {
-  place = @outcome.design.equations[equation].place
-  scope = if place.scope.is_empty() { "" } else { ", in {place.scope}" }
-  "line {place.line}{scope}: {@plan.lines[place.line - 1]}"
+fn Writer.quote(self, at: Size, name_subject: Bool = false) -> Text {
+  equation = @outcome.design.equations[at]
+  place = equation.place
+  var label = "line {place.line}"
+  if not place.scope.is_empty() { label.add(", in {place.scope}") }
+  if name_subject {
+    label.add(", for {equation.subject else panic("statements that share a line have subjects")}")
+  }
+
+  "{label}: {@plan.lines[place.line - 1]}"
 }
 
 // A section with no rows is left out.

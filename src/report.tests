@@ -318,3 +318,14 @@ test "a conflict says which statement it means, on a line that has several" {
     "line 1, for ply: let ply = 18mm, height = 700mm",
   ]
 }
+
+test "a chain is named as one statement, and so is each size of an assembly's part" {
+  expect rows_of("let a = 1mm, b = 2mm = a", "Conflicts") == [
+    "line 1, for b: let a = 1mm, b = 2mm = a",
+    "is off by 1mm, given",
+    "line 1, for a: let a = 1mm, b = 2mm = a",
+  ]
+  expect rows_of("let a = 1mm = 2mm", "Conflicts") == ["line 1: let a = 1mm = 2mm", "is off by 1mm"]
+  expect rows_of("{drawer}\nuse top: drawer(1m)\ntop.front.width = 90mm", "Conflicts")[2..]
+    == ["line 4, in top, for front.width: part front: width by 100mm by 12mm"]
+}
