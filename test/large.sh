@@ -41,3 +41,25 @@ awk 'BEGIN {
   print "use top: a30"
 }' > doubling.plan
 expect_refusal doubling.plan 'line 6: the uses of assemblies come to more than 1,000,000 statements'
+
+# Runs a plan that has to be stopped, with no report. The runtime logs where, ahead of our message.
+expect_stop() {
+  code=0
+  "$PROGRAM" "$1" > out 2> err || code=$?
+  message='cutlist: the plan needs more than 2 GiB of memory'
+  if [ "$code" != 2 ] || [ -s out ] || [ "$(tail -n 1 err)" != "$message" ]; then
+    echo "$1: expected '$message', but got exit code $code: $(tail -c 300 err)"
+    exit 1
+  fi
+}
+
+# 14 assemblies that each use the one before twice, which makes one long chain of lengths.
+awk 'BEGIN {
+  print "assembly a0(start) {\nlet end = start + 1mm\n}"
+  for (i = 1; i <= 14; i++) {
+    printf "assembly a%d(start) {\nuse l: a%d(start)\nuse r: a%d(l.end)\n", i, i - 1, i - 1
+    print "let end = r.end\n}"
+  }
+  print "use top: a14(1mm)"
+}' > long_chain.plan
+expect_stop long_chain.plan
