@@ -63,3 +63,42 @@ awk 'BEGIN {
   print "use top: a14(1mm)"
 }' > long_chain.plan
 expect_stop long_chain.plan
+
+# Whichever stage grows, the answer is the same. This is a long line that's copied 65,536 times.
+awk 'BEGIN {
+  printf "assembly a0 {\nlet x = 1mm"
+  for (i = 1; i <= 2000; i++) printf " + 1mm"
+  print "\n}"
+  for (i = 1; i <= 16; i++) printf "assembly a%d {\nuse l: a%d\nuse r: a%d\n}\n", i, i - 1, i - 1
+  print "use top: a16"
+}' > long_line.plan
+expect_stop long_line.plan
+
+# A report that quotes a long line once for each of its 20,000 conflicts.
+awk 'BEGIN { printf "0"; for (i = 1; i <= 20000; i++) printf " = %dmm", i }' > long_report.plan
+expect_stop long_report.plan
+
+# Input that never ends.
+expect_stop /dev/zero
+
+# There's still room for as many statements as a plan may have, which is five in each use.
+awk 'BEGIN {
+  print "assembly box(opening) {\npart front: opening - 36mm by 100mm by 18mm\n}"
+  for (i = 1; i <= 200000; i++) printf "use box%d: box(%dmm)\n", i, 36 + i
+}' > most.plan
+"$PROGRAM" --steps most.plan > out
+grep -Eq '^ +1 +box200000\.front +200000mm +100mm +18mm$' out
+
+# And the stack has room for the deepest nesting of each kind.
+awk 'BEGIN {
+  print "assembly a1 {\npart peg: n0 * 1mm by 2mm by 3mm\n}"
+  for (i = 2; i <= 1000; i++) printf "assembly a%d {\nuse u: a%d\n}\n", i, i - 1
+  print "use u: a1000"
+  for (i = 0; i < 3990; i++) printf "number n%d = n%d\n", i, i + 1
+  printf "number n3990 = "
+  for (i = 1; i < 1000; i++) printf "("
+  printf "7"
+  for (i = 1; i < 1000; i++) printf ")"
+}' > deepest.plan
+"$PROGRAM" deepest.plan > out
+grep -Eq '^ +1 +(u\.)+peg +7mm +2mm +3mm$' out
