@@ -9,8 +9,9 @@
 - **Does "as soon as enough is known" ask for output while the plan is still being read?** A later
   line may dispute a size, so the report is printed at the end. It lists each part whose own sizes
   are known, whatever else is free, and `--steps` shows the line that settled it.
-- **How large may a plan be?** The spec sets no limit. The ones at the end of this page only stop a
-  short plan from growing by doubling or squaring, and are far above what any cabinet needs.
+- **How large may a plan be?** The spec sets no limit. The ones at the end of this page stop a short
+  plan from taking over the machine, and are far above what any cabinet needs. Those on memory and
+  time are fixed, and could be options instead.
 
 ## Rules that must always hold
 1. My lengths stay exact. Nothing is rounded until it's printed.
@@ -46,3 +47,5 @@
 - Assemblies may be nested 1,000 deep, and their uses may come to 1,000,000 statements in all, counting
   each argument as one. A named number, or one that's passed to an assembly, may have 1,000 digits
   above the line and 1,000 below. A plan that goes over one of these limits is refused.
+- A plan is also refused once it needs more than 2 GiB of memory or 60 seconds of computing. Waiting for
+  input doesn't count. Near these limits, the machine and the order of the lines can decide.

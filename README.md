@@ -9,7 +9,7 @@ which statements conflict.
 
 With no file, it reads standard input. `--steps` also shows what each statement settled when it was
 met. It exits with 0 if the plan is finished, 1 if anything is free, refused or in conflict, 2 if
-the plan can't be read, and 3 if the output couldn't be written.
+the plan can't be read or is too large, and 3 if the output couldn't be written.
 
 ## A plan
 
@@ -65,7 +65,7 @@ line and each argument of a `use` is a statement of its own.
 ## What's proved, and what isn't
 
 The proofs start from the equations that a plan's text was turned into, and stop at the exact sizes
-that the report is written from. They cover every run that finishes without a crash. The main claims
+that the report is written from. They cover every run that prints a report. The main claims
 are on `work_out`, in src/outcome.stet.
 
 - Adding, subtracting, multiplying and dividing fractions is exact, at any size. That a common
@@ -97,10 +97,9 @@ These are only tested:
 - Writing the report, including `--steps` and that every rounding has a footnote. On generated plans
   and tapes, the printed lengths, footnotes and formulas are read back and compared with the model.
 - That a damaged copy of the example doesn't crash or hang the program, and that a plan over one of
-  the limits in NOTES.md is refused.
+  the limits in NOTES.md is refused. The test of the time limit is in slow/, and is run by hand.
 
-Time and memory aren't bounded. 20,000 uses of an assembly take about a second, but a plan that's
-within the limits can still take very long, or run out of memory and stop with a trace and exit code
-102. A chain of lengths that each rest on the last takes memory by its square, about 200 MB for
-2,000, and 14 assemblies that each use the one before twice can make a chain that needs more than 4
-GB. A very long line in an assembly that's used tens of thousands of times can need as much.
+A plan that needs more than 2 GiB of memory or 60 seconds of computing is stopped, with exit code 2
+and no report. The last line on standard error says which, after a trace from the runtime. 20,000 uses
+of an assembly take about a second. A chain of lengths that each rest on the last takes memory by its
+square, about 200 MB for 2,000.
