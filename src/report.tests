@@ -329,3 +329,20 @@ test "a chain is named as one statement, and so is each size of an assembly's pa
   expect rows_of("{drawer}\nuse top: drawer(1m)\ntop.front.width = 90mm", "Conflicts")[2..]
     == ["line 4, in top, for front.width: part front: width by 100mm by 12mm"]
 }
+
+test "a waiting part names just the size that's in dispute" {
+  axis = each("length", "width", "thickness")
+  expect rows_of("part a: 1mm by 2mm by 3mm\na.{axis} = 9mm", "Not on the cut list")
+    == ["a waiting {axis} is in dispute"]
+}
+
+test "a count is exact at any size" {
+  plan = "assembly a \{\npart peg: 10000000000 of 1mm by 2mm by 3mm\n}\nuse b: 10000000000 of a"
+  expect rows_of(plan, "Cut list")[1..] == ["100000000000000000000 b.peg 1mm 2mm 3mm"]
+}
+
+test "a length that's passed to an assembly is listed only while it's free" {
+  plan = "assembly box(opening) \{\n}\nlet niche\nuse a: box(niche - 5mm)\nuse b: box(9mm)"
+  expect rows_of(plan, "Still free") == ["niche could be anything", "a.opening = niche - 5mm"]
+  expect rows_of(plan, "Lengths").is_empty()
+}
