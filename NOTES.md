@@ -9,6 +9,17 @@
 - **Does "as soon as enough is known" ask for output while the plan is still being read?** A later
   line may dispute a size, so the report is printed at the end. It lists each part whose own sizes
   are known, whatever else is free, and `--steps` shows the line that settled it.
+- **Should a conflict in one statement hold back the rest of its line?** In
+  `let ply = 18mm, height = 3ft`, a conflict over `ply` leaves `height` alone, since how lines are
+  split shouldn't change what's cut. The alternative is to distrust the whole line, which would hold
+  back more parts.
+- **Should `6ft-2in` be refused?** Builders write that for 6ft 2in, but here it's a subtraction, and
+  comes to 70in with no warning. The sum is written `6ft + 2in`. Refusing it would also refuse a real
+  subtraction that's written with no spaces.
+- **Should arguments be able to rest on each other?** `use l: box(900mm - r.opening)` with
+  `use r: box(l.opening)` has one answer, but is refused as defined in terms of itself, since an
+  argument might be a number, which is never solved for. Declaring one of the lengths with `let`
+  works.
 - **How large may a plan be?** The spec sets no limit. The ones at the end of this page stop a short
   plan from taking over the machine, and are far above what any cabinet needs. Those on memory and
   time are fixed, and could be options instead.
@@ -40,10 +51,12 @@
 - `1-1/2in` is refused, since it reads as 1 minus half an inch. It's written `1 1/2in`.
 - A line, and so a comment, ends at any of Unicode's line endings: LF, CR LF, CR, a form feed and so on.
 - A length that isn't a part's size may be zero or negative.
+- A length that's passed to an assembly, such as `top.opening`, is listed while it's free, but isn't
+  among the known lengths.
 - Only the first mistake in a plan is reported. An assembly that's never used is checked only for
   its syntax.
-- Parentheses may be nested 1,000 deep, and definitions that wait on each other about 4,000 deep,
-  counting their operators. Anything deeper is refused.
+- Parentheses and minus signs may be nested 999 deep. Numbers and arguments may wait on ones further
+  down the plan about 4,000 deep, counting their operators. Anything deeper is refused.
 - Assemblies may be nested 1,000 deep, and their uses may come to 1,000,000 statements in all, counting
   each argument as one. A named number, or one that's passed to an assembly, may have 1,000 digits
   above the line and 1,000 below. A plan that goes over one of these limits is refused.

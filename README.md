@@ -92,10 +92,12 @@ These are only tested:
   chain, and which unknown a name means inside an assembly. So it's only tested that one use's
   unknowns never leak into another's, and that moving a plan's lines just reorders its equations.
   Generated plans with nested assemblies are compared with a separate model, and shuffled.
+- That fractions are kept in lowest terms, which telling a whole count or an exact reading relies on.
 - That a conflict names no spare statement, that no more is put in dispute than has to be, and how
   far off a conflict is. These are compared with a separate model, on generated equations.
-- Writing the report, including `--steps` and that every rounding has a footnote. On generated plans
-  and tapes, the printed lengths, footnotes and formulas are read back and compared with the model.
+- The exit code, and writing the report, including `--steps`, which statements a conflict quotes, and
+  that every rounding has a footnote. On generated plans and tapes, the printed lengths, footnotes and
+  formulas are read back and compared with the model.
 - That a damaged copy of the example doesn't crash or hang the program, and that a plan over one of
   the limits in NOTES.md is refused. The test of the time limit is in slow/, and is run by hand.
 
