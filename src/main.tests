@@ -37,3 +37,20 @@ test "a plan that can't be read exits with 2, and prints no report" with scenari
     expect run_command("latin.plan") == refusal("the plan isn't UTF-8 text")
   })
 }
+
+test "feet and inches that are joined by a hyphen are refused" with scenarios {
+  with_tool(() => {
+    side = "let depth = 12in\npart side: 2 of 6ft-2in by depth by 3/4in\n"
+    expect run_command("", input: side) == refusal(
+      "line 2: `6ft-2in` could mean two things. For feet and inches write `(6ft + 2in)`, "
+        + "and to subtract write `6ft - 2in`"
+    )
+
+    // Without the parentheses, the inches would be added to the wall.
+    run = "let wall = 10ft\nlet run\nrun = wall - 5 ft-6 1/2\"\n"
+    expect run_command("", input: run) == refusal(
+      "line 3: `5 ft-6 1/2\"` could mean two things. For feet and inches write `(5 ft + 6 1/2\")`, "
+        + "and to subtract write `5 ft - 6 1/2\"`"
+    )
+  })
+}

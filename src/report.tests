@@ -346,3 +346,14 @@ test "a length that's passed to an assembly is listed only while it's free" {
   expect rows_of(plan, "Still free") == ["niche could be anything", "a.opening = niche - 5mm"]
   expect rows_of(plan, "Lengths").is_empty()
 }
+
+test "a hyphen subtracts, unless it joins feet to inches" {
+  plan = """
+    # The room is 6ft-2in high.
+    let a = 6ft + 2in, b = 6ft - 2in, c = 6ft -2in
+    let d = 6ft-2ft, e = 24in-1ft, f = 30in-2in, g = 6ft-254mm
+    """
+  expect report_on(plan).is_finished
+  expect rows_of(plan, "Lengths")
+    == ["a 74in", "b 70in", "c 70in", "d 48in", "e 12in", "f 28in", "g 62in"]
+}
