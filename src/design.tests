@@ -1,5 +1,6 @@
 import ./fraction { Fraction }
 import ./parser { parse }
+import ./printed { units }
 
 fn differences(text: Str) -> List<Formula> {
   design_of(parse(text)).equations.map(equation => equation.difference)
@@ -178,4 +179,75 @@ test "numbers multiply and divide by their values, however they're written and s
   if is_by_zero { return }
 
   expect differences(text) == [Formula.variable(1).minus(Formula.fixed(length))]
+}
+
+// A sign or parentheses make an expression, and not an amount.
+type Numeral = Spelling where it is not :negative | :grouped
+
+fn equals_a(length: Fraction) -> List<Formula> {
+  [Formula.variable(1).minus(Formula.fixed(length))]
+}
+
+test "a hyphen between any two amounts subtracts, unless it may join feet to inches" (
+  first: Numeral,
+  second: Numeral,
+  is_spaced: [Bool; 2],
+) {
+  symbols = units + [("\"", 254)]
+  spaces = is_spaced.map(each => if each { " " } else { "" })
+  for (left_unit, left_tenths) in symbols {
+    for (right_unit, right_tenths) in symbols {
+      for hyphen in ["-", " -", "- ", " - ", "\t-", "-\t"] {
+        left = "{first.written}{spaces[0]}{left_unit}"
+        text = "let a = {left}{hyphen}{second.written}{spaces[1]}{right_unit}"
+        if left_unit == "ft" and hyphen == "-" and right_tenths == 254 {
+          expect complaint(text).contains("could mean two things")
+        } else {
+          microns = first.hundredths * left_tenths - second.hundredths * right_tenths
+          expect differences(text) == equals_a(Fraction.of(microns, 1000))
+        }
+      }
+    }
+  }
+}
+
+test "feet that are joined to inches are refused wherever they're written" {
+  joined = each("6ft-2in", "1/2ft-3/4\"", "5 ft-6 1/2 in")
+  line = each(
+    "let b = 1mm, c = $",
+    "$ = a",
+    "a = 1mm = $",
+    "a = -$",
+    "a = 2 * ($) / 3",
+    "a = $ * 2",
+    "a = 9ft-$-1in",
+    "number n = $",
+    "part p: $ by ? by ?",
+    "part p: 2 of ? by ? by $",
+    "part p: $ of ? by ? by ?",
+    "use u: box($)",
+    "tape $",
+  ).replace("$", joined)
+  for plan in ["let a\n{line}", "assembly unused \{\n{line}\n}"] {
+    if line.starts_with("tape") and plan.starts_with("assembly") { continue }
+    expect complaint(plan).starts_with("2: `{joined}` could mean two things")
+  }
+
+  expect complaint("let a # {line}") == "none"
+}
+
+test "each spelling that the refusal offers has its meaning, when it's pasted in" {
+  (line, sum, difference) = each(("$", 74, 70), ("10ft - $", 46, 46), ("2 * $", 148, 142))
+  quoted = complaint("let a = {line.replace("$", "6ft-2in")}").split('`').list()
+  expect quoted.size == 7
+  for (spelling, inches) in [(quoted[3], sum), (quoted[5], difference)] {
+    expect differences("let a = {line.replace("$", spelling)}")
+      == equals_a(Fraction.of(inches * 254, 10))
+  }
+}
+
+test "a hyphen subtracts if something other than an amount is beside it" {
+  written = each("6ft-(2in)", "(6ft)-2in", "6ft-2*1in", "6ft--2in+-4in", "3ft*2-2in")
+  expect differences("let a = {written}") == equals_a(Fraction.of(70 * 254, 10))
+  expect complaint("let left, x6ft, inner\nleft-2in = x6ft-2in = 6ft-inner") == "none"
 }
