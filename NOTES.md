@@ -13,9 +13,6 @@
   `let ply = 18mm, height = 3ft`, a conflict over `ply` leaves `height` alone, since how lines are
   split shouldn't change what's cut. The alternative is to distrust the whole line, which would hold
   back more parts.
-- **Should `6ft-2in` be refused?** Builders write that for 6ft 2in, but here it's a subtraction, and
-  comes to 70in with no warning. The sum is written `6ft + 2in`. Refusing it would also refuse a real
-  subtraction that's written with no spaces.
 - **Should arguments be able to rest on each other?** `use l: box(900mm - r.opening)` with
   `use r: box(l.opening)` has one answer, but is refused as defined in terms of itself, since an
   argument might be a number, which is never solved for. Declaring one of the lengths with `let`

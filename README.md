@@ -58,6 +58,10 @@ Each statement takes one line, and `#` starts a comment. A name can be used abov
 Lengths are written as `18mm`, `1.8cm`, `2m`, `3/4in`, `1 1/2"` or `6ft`, and can be mixed. They can be
 added, subtracted, and multiplied or divided by numbers, with parentheses as usual.
 
+Feet can't be joined to inches by a hyphen with no space on either side, as in `6ft-2in` or
+`5 ft-6 1/2"`. That could be a sum or a subtraction, so the plan is refused. Write `(6ft + 2in)` or
+`6ft - 2in`. Every other hyphen subtracts, as in `6ft -2in`, `6ft-2ft`, `24in-1ft` and `6ft-254mm`.
+
 A part stays off the cut list, with the reason, if one of its sizes is free, is zero or less, or rests
 on a statement that's in a conflict. For this, each equation on a `let` line, each size on a `part`
 line and each argument of a `use` is a statement of its own.

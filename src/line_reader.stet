@@ -111,6 +111,33 @@ fn LineReader.factor(edit self) -> Expression {
 // Returns none if no number comes next.
 pub fn LineReader.amount(edit self) -> Amount? {
   _ = @input.skip_to_token()
+  start = @input.offset()
+  amount = try @lone_amount()
+  if amount.unit == :foot and @joined_inches() is some(inches) {
+    // The sum needs its parentheses after a `-`, or beside a `*`.
+    feet = @input.text_since(start)
+    fail @mistake(
+      "`{feet}-{inches}` could mean two things. For feet and inches write `({feet} + {inches})`, "
+        + "and to subtract write `{feet} - {inches}`"
+    )
+  }
+
+  amount
+}
+
+// If a hyphen and an amount in inches come next, with no space around the hyphen, returns that
+// amount as it's written. Builders write 6ft-2in for 74in.
+fn LineReader.joined_inches(self) -> Text? {
+  var ahead = self
+  if not ahead.input.eat("-") or ahead.input.rest.starts_with(" ") { return none }
+
+  start = ahead.input.offset()
+  if (try ahead.lone_amount()).unit != :inch { return none }
+  ahead.input.text_since(start)
+}
+
+// Reads an amount that starts right here, whether or not a hyphen follows it.
+fn LineReader.lone_amount(edit self) -> Amount? {
   start = @input
 
   // 3/4in is one length. With no unit it's a division, so that `width/3/4` reads as usual.
