@@ -54,7 +54,9 @@ pub fn draw_plan(edit rng: Rng) -> Drawn {
     var own = unknowns.map(name => "{name}")
     for name in parts { own += axis_names.map(axis => "{name}.{axis}") }
     for (name, assembly) in uses { own += offered[assembly].map(inner => "{name}.{inner}") }
-    offered.push(own)
+
+    // Other arguments may mention the parameter, so they often form rings.
+    offered.push(own + parameters.filter(name => name == "x"))
     drawer.visible = own + ["a", "b", "x"]
     drawer.doubtful += own + ["u.a", "v.b", "p.width"]
 

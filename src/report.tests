@@ -441,3 +441,10 @@ test "an argument that rests on itself may be left free" {
       """,
   }
 }
+
+test "moving an equation doesn't change which of a ring's arguments is called free" {
+  var lines: List<Text> = ["use l: slot(r.opening)", "use r: slot(l.opening)"]
+  lines.insert(each(0..=2), each("r.opening = l.opening", "l.opening = r.opening"))
+  expect rows_of("{lines.join("\n")}\nassembly slot(opening) \{\n}", "Still free")
+    == ["l.opening could be anything", "r.opening = l.opening"]
+}

@@ -102,3 +102,12 @@ awk 'BEGIN {
 }' > deepest.plan
 "$PROGRAM" deepest.plan > out
 grep -Eq '^ +1 +(u\.)+peg +7mm +2mm +3mm$' out
+
+# A ring of 1,000 equal bays, which is settled only by its last line.
+awk 'BEGIN {
+  print "assembly box(opening) {\npart shelf: opening by 300mm by 18mm\n}"
+  for (i = 1; i < 1000; i++) printf "use b%d: box(b%d.opening)\n", i, i + 1
+  print "use b1000: box(900mm - b1.opening)"
+}' > ring.plan
+"$PROGRAM" ring.plan > out
+test "$(grep -Ec '^ +1 +b[0-9]+\.shelf +450mm +300mm +18mm$' out)" = 1000
