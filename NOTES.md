@@ -13,10 +13,6 @@
   `let ply = 18mm, height = 3ft`, a conflict over `ply` leaves `height` alone, since how lines are
   split shouldn't change what's cut. The alternative is to distrust the whole line, which would hold
   back more parts.
-- **Should arguments be able to rest on each other?** `use l: box(900mm - r.opening)` with
-  `use r: box(l.opening)` has one answer, but is refused as defined in terms of itself, since an
-  argument might be a number, which is never solved for. Declaring one of the lengths with `let`
-  works.
 - **How large may a plan be?** The spec sets no limit. The ones at the end of this page stop a short
   plan from taking over the machine, and are far above what any cabinet needs. Those on memory and
   time are fixed, and could be options instead.
@@ -24,8 +20,9 @@
 ## Rules that must always hold
 1. My lengths stay exact. Nothing is rounded until it's printed.
 2. Whenever a length is rounded to my tape, I'm told, and it goes to the nearest mark.
-3. Reordering equations that agree never changes a dimension.
-4. A length that my equations don't settle is never guessed.
+3. Reordering equations that agree never changes a dimension. Moving a plan's lines never changes
+   one either, or whether its arguments are accepted.
+4. A length that my equations don't settle is never guessed, even in a ring of arguments.
 5. I'm never told to cut a part with a zero or negative size.
 6. Statements that can't all be true are reported, and no others are. I'm never told to cut a size
    that rests on one of them.
@@ -37,6 +34,7 @@
 - On an inch tape, an exact value that comes from metric lengths is written in mm, as in `18mm`.
 - Where there's a choice of which lengths to call free, it's those that are declared first, with the
   top level ahead of assemblies. Moving a declaration can change that, but moving an equation can't.
+  An argument in a ring is called free only where no `let` length or part's size will do.
 - The order of the lines decides which statement of a conflict is called "off", but not which
   lengths are in dispute. A length in dispute is shown with no value or formula.
 - A chain such as `a = b = c` says that each side equals every other, so if one `=` is in a conflict,
@@ -44,6 +42,8 @@
   arguments of a `use` are separate statements, so a conflict in one leaves the others alone. The report
   then says which it means, as in `line 1, for ply: let ply = 18mm, height = 700mm`.
 - A `number` is a definition and not an equation, so it's never solved for or named in a conflict.
+- A definition rests on each name that it mentions, even one that's multiplied by 0. If a ring has both
+  numbers and arguments, the message names one of the numbers.
 - A plain `0` will do as a whole side of an equation. Every other length needs its unit.
 - `1-1/2in` is refused, since it reads as 1 minus half an inch. It's written `1 1/2in`.
 - A line, and so a comment, ends at any of Unicode's line endings: LF, CR LF, CR, a form feed and so on.
@@ -53,7 +53,8 @@
 - Only the first mistake in a plan is reported. An assembly that's never used is checked only for
   its syntax.
 - Parentheses and minus signs may be nested 999 deep. Numbers and arguments may wait on ones further
-  down the plan about 4,000 deep, counting their operators. Anything deeper is refused.
+  down the plan about 4,000 deep, counting their operators. Anything deeper is refused. An argument in
+  a ring is never waited on, so this doesn't limit a ring.
 - Assemblies may be nested 1,000 deep, and their uses may come to 1,000,000 statements in all, counting
   each argument as one. A named number, or one that's passed to an assembly, may have 1,000 digits
   above the line and 1,000 below. A plan that goes over one of these limits is refused.

@@ -62,6 +62,11 @@ Feet can't be joined to inches by a hyphen with no space on either side, as in `
 `5 ft-6 1/2"`. That could be a sum or a subtraction, so the plan is refused. Write `(6ft + 2in)` or
 `6ft - 2in`. Every other hyphen subtracts, as in `6ft -2in`, `6ft-2ft`, `24in-1ft` and `6ft-254mm`.
 
+Arguments may rest on each other, as in `use l: box(900mm - r.opening)` with `use r: box(l.opening)`,
+which makes both openings 450mm. An argument that rests on itself, directly or through a ring of
+others, is a length, and its equation on the `use` line is solved like any other. A `number` can't rest
+on itself, even by way of an argument.
+
 A part stays off the cut list, with the reason, if one of its sizes is free, is zero or less, or rests
 on a statement that's in a conflict. For this, each equation on a `let` line, each size on a `part`
 line and each argument of a `use` is a statement of its own.
@@ -93,9 +98,10 @@ are on `work_out`, in src/outcome.stet.
 These are only tested:
 
 - Turning a plan's text into equations and parts: units, arithmetic, counts, which equations form a
-  chain, and which unknown a name means inside an assembly. So it's only tested that one use's
-  unknowns never leak into another's, and that moving a plan's lines just reorders its equations.
-  Generated plans with nested assemblies are compared with a separate model, and shuffled.
+  chain, which arguments are in a ring, and which unknown a name means inside an assembly. So it's
+  only tested that `6ft-2in` is refused, that one use's unknowns never leak into another's, and that
+  moving a plan's lines just reorders its equations. Generated plans with nested assemblies and with
+  rings are compared with separate models, and shuffled.
 - That fractions are kept in lowest terms, which telling a whole count or an exact reading relies on.
 - That a conflict names no spare statement, that no more is put in dispute than has to be, and how
   far off a conflict is. These are compared with a separate model, on generated equations.
@@ -108,4 +114,5 @@ These are only tested:
 A plan that needs more than 2 GiB of memory or 60 seconds of computing is stopped, with exit code 2
 and no report. The last line on standard error says which, after a trace from the runtime. 20,000 uses
 of an assembly take about a second. A chain of lengths that each rest on the last takes memory by its
-square, about 200 MB for 2,000.
+square, about 200 MB for 2,000. With a part on each link, a chain or a ring of arguments also takes
+time by its cube, about 3 seconds for 1,000.

@@ -8,8 +8,9 @@ import ./names { Names }
 import ./syntax { Expression, Place, Plan, Statement, axes }
 
 // `variables` has the names of the solver's variables: the millimeter, the lengths that were
-// declared with `let`, the parts' sizes, and the lengths that are passed to assemblies. In that
-// order, a size that's still free is described by the user's own lengths, and not the other way.
+// declared with `let`, the parts' sizes, the arguments that are in rings, and the other lengths
+// that are passed to assemblies. In that order, a size that's still free is described by the user's
+// own lengths, and not the other way.
 pub data Design {
   variables: List<Text>,
   length_count: Size,
@@ -85,6 +86,8 @@ fn Builder.declare_all(edit self, statements: [Statement]) {
 
     if statement.kind is :part(name, _) { declare_sizes(edit @names, name, statement.place) }
   }
+
+  @names.open_rings()
 }
 
 fn declare_sizes(edit names: Names, part: Str, place: Place) {

@@ -1,9 +1,10 @@
 // What each name stands for, and what an expression comes to. Lengths and plain numbers are kept
 // apart, which catches a missing unit, and keeps every equation linear.
 import big { Integer }
+import graph
 import ./formula { Formula }
 import ./fraction { Fraction }
-import ./syntax { Expression, Place }
+import ./syntax { Expression, Mistake, Place }
 import ./tape { number_text }
 
 // A few definitions that each square the one before would otherwise never be worked out.
@@ -12,7 +13,13 @@ const too_many_digits = Integer.from_int(10).pow(max_digits)
 
 type Quantity = number(Fraction) | length(Formula)
 
-pub type Meaning = unknown(variable: Size) | number(Expression) | argument(Expression) | part | use
+pub type Meaning =
+  | unknown(variable: Size)
+  | number(Expression)
+  | argument(Expression)
+  | circular(number: Text)  // This is an argument by which that number rests on itself.
+  | part
+  | use
 
 data Declaration { place: Place, meaning: Meaning }
 
@@ -74,6 +81,56 @@ fn Names.new_name(self, name: Str, place: Place) -> Text {
   }
 
   full_name
+}
+
+// Makes an unknown of each argument that rests on itself, unless a number is in its ring. This
+// comes after all names are declared and before any is worked out, so that it doesn't matter where
+// a ring is first met, or how long it is.
+pub fn Names.open_rings(edit self) {
+  claim (old @variables).is_prefix_of(@variables)
+
+  rings = @dependencies().cycles()
+  var numbers = Map<Int, Text>()  // This has a number from each ring that has any.
+  for at, ring in rings {
+    if ring is some(id) and @declarations.value_at(at).meaning is :number(_) {
+      numbers[id] = @declarations.key_at(at)
+    }
+  }
+
+  for at, ring in rings {
+    if ring is some(id) and @declarations.value_at(at).meaning is :argument(_) {
+      name = copy @declarations.key_at(at)
+      if numbers.get(id) is some(number) {
+        @declarations[name].meaning = :circular(number)
+      } else {
+        _ = @make_unknown(name)
+      }
+    }
+  }
+}
+
+// Has a node for each declaration, and an edge to each name that a definition mentions. One that
+// isn't declared is reported later, when the definition is worked out.
+fn Names.dependencies(self) -> graph.Graph {
+  graph.Graph.filled_by(@declarations.size, (edit edges, at) => {
+    declaration = @declarations.value_at(at)
+    if declaration.meaning is :number(expression) | :argument(expression) {
+      for name in expression.names() {
+        if @declarations.position(@full_name(name, declaration.place)) is some(to) { edges.add(to) }
+      }
+    }
+  })
+}
+
+// A length that's passed in becomes an unknown, with an equation on the line of its `use`. That
+// way, a conflict that rests on it can name that line.
+fn Names.make_unknown(edit self, name: Str) -> Size {
+  require @declarations.get(name) is some(declaration) and declaration.meaning is :argument(_)
+
+  variable = @variables.size
+  @declarations[name].meaning = :unknown(variable)
+  @variables.push(name)
+  variable
 }
 
 // A plain 0 will do for a length, since it's the same in any unit.
@@ -146,15 +203,9 @@ fn Names.look_up(edit self, written: Str, place: Place) -> Quantity {
     }
     :argument(expression) => {
       value = @defined_value(name, expression, declaration.place)
-      if value is :number(_) { return value }
-
-      // A length that's passed in becomes an unknown, with an equation on the line of its `use`.
-      // That way, a conflict that rests on it can name that line.
-      variable = @variables.size
-      @declarations[name].meaning = :unknown(variable)
-      @variables.push(name)
-      :length(Formula.variable(variable))
+      if value is :number(_) { value } else { :length(Formula.variable(@make_unknown(name))) }
     }
+    :circular(number) => fail rests_on_itself(number, @declarations[number].place)
     :use => fail place.mistake("`{written}` is an assembly. Name something in it, after a dot")
     :part =>
       fail place.mistake("`{written}` is a part. Name one of its sizes, such as `{written}.width`")
@@ -166,9 +217,7 @@ fn Names.defined_value(edit self, name: Str, expression: Expression, place: Plac
   claim @declarations.get(name) == (old @declarations).get(name)
   claim if (old self).is_under_way(name) { fails }
 
-  if @values.get(name) is some(started) {
-    return started else fail place.mistake("`{name}` is defined in terms of itself")
-  }
+  if @values.get(name) is some(started) { return started else fail rests_on_itself(name, place) }
 
   @values[name] = none
   value = @evaluate(expression, place)
@@ -178,6 +227,10 @@ fn Names.defined_value(edit self, name: Str, expression: Expression, place: Plac
 
   @values[name] = value
   value
+}
+
+fn rests_on_itself(name: Str, place: Place) -> Mistake {
+  place.mistake("`{name}` is defined in terms of itself")
 }
 
 fn is_too_long(number: Fraction) -> Bool {

@@ -53,3 +53,13 @@ pub type Expression =
   | reciprocal(Expression)
   | sum(List<Expression>)
   | product(List<Expression>)
+
+// Returns the names that it mentions, as they're written.
+pub fn Expression.names(self) -> List<Text> {
+  match self {
+    :number(_) | :length(_) => []
+    :name(name) => [name]
+    :negated(inner) | :reciprocal(inner) => inner.names()
+    :sum(items) | :product(items) => items.flat_map(item => item.names())
+  }
+}
