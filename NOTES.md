@@ -1,27 +1,16 @@
 # Notes
 
 ## Open questions
-- **What may be cut when statements conflict?** The spec asks for both a cut list and the conflicts.
-  Letting the earlier statement win would be a guess, so a part is held back if any of its sizes
-  rests on a statement that's in a conflict. The other parts are listed as usual.
-- **What about a size that's above zero, but nearer to 0 than to the tape's first mark,** such as a
-  veneer? The spec refuses only zero and less, so it's accepted, and printed exactly, never as 0.
-- **Does "as soon as enough is known" ask for output while the plan is still being read?** A later
-  line may dispute a size, so the report is printed at the end. It lists each part whose own sizes
-  are known, whatever else is free, and `--steps` shows the line that settled it.
-- **Should a conflict in one statement hold back the rest of its line?** In
-  `let ply = 18mm, height = 3ft`, a conflict over `ply` leaves `height` alone, since how lines are
-  split shouldn't change what's cut. The alternative is to distrust the whole line, which would hold
-  back more parts.
-- **How large may a plan be?** The spec sets no limit. The ones at the end of this page stop a short
-  plan from taking over the machine, and are far above what any cabinet needs. Those on memory and
-  time are fixed, and could be options instead.
+- **Should the limit on how deep arguments may wait be lifted?** Moving lines must never change whether
+  arguments are accepted, but the limits on a plan's size also stand. They clash only on a chain of
+  thousands of arguments or numbers that isn't a ring, which is accepted if each rests on the one
+  above it, and refused if each waits on the one below. The limit is kept.
 
 ## Rules that must always hold
 1. My lengths stay exact. Nothing is rounded until it's printed.
 2. Whenever a length is rounded to my tape, I'm told, and it goes to the nearest mark.
 3. Reordering equations that agree never changes a dimension. Moving a plan's lines never changes
-   one either, or whether its arguments are accepted.
+   one either, or whether its arguments are accepted, within the limits at the end of this page.
 4. A length that my equations don't settle is never guessed, even in a ring of arguments.
 5. I'm never told to cut a part with a zero or negative size.
 6. Statements that can't all be true are reported, and no others are. I'm never told to cut a size
@@ -29,6 +18,12 @@
 7. Each use of an assembly has its own unknowns, which never leak into another's.
 
 ## Other rules
+- A part is held back if any of its sizes rests on a statement that's in a conflict. The other parts
+  are listed as usual.
+- A size that's above zero, but nearer to 0 than to the tape's first mark, is accepted. It's printed
+  exactly, and never as 0.
+- The report is printed at the end, since a later line may dispute a size. It lists each part whose own
+  sizes are known, whatever else is free.
 - A length that's halfway between two marks is rounded away from zero. Thicknesses are rounded like
   any other length.
 - On an inch tape, an exact value that comes from metric lengths is written in mm, as in `18mm`.
@@ -59,4 +54,5 @@
   each argument as one. A named number, or one that's passed to an assembly, may have 1,000 digits
   above the line and 1,000 below. A plan that goes over one of these limits is refused.
 - A plan is also refused once it needs more than 2 GiB of memory or 60 seconds of computing. Waiting for
-  input doesn't count. Near these limits, the machine and the order of the lines can decide.
+  input doesn't count. Near these limits, the machine and the order of the lines can decide. No option
+  changes any of the limits, and the runtime's trace may come ahead of the message.
