@@ -96,6 +96,8 @@ test "a number in a ring is blamed, whichever line comes first" {
 test "a ring doesn't get ahead of an earlier mistake" {
   expect complaint("let a = b\nnumber n = x.b\nuse x: y(n)\nassembly y(b) \{\n}")
     == "1: `b` isn't declared"
+  expect complaint("use x: y(x.b)\nlet a = b\nnumber n = n\nassembly y(b) \{\n}")
+    == "2: `b` isn't declared"
 }
 
 test "an argument in a ring is a length, and its equation is checked like any other" {
