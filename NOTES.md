@@ -1,10 +1,7 @@
 # Notes
 
 ## Open questions
-- **Should the limit on how deep arguments may wait be lifted?** Moving lines must never change whether
-  arguments are accepted, but the limits on a plan's size also stand. They clash only on a chain of
-  thousands of arguments or numbers that isn't a ring, which is accepted if each rests on the one
-  above it, and refused if each waits on the one below. The limit is kept.
+None.
 
 ## Rules that must always hold
 1. My lengths stay exact. Nothing is rounded until it's printed.
@@ -16,6 +13,10 @@
 6. Statements that can't all be true are reported, and no others are. I'm never told to cut a size
    that rests on one of them.
 7. Each use of an assembly has its own unknowns, which never leak into another's.
+8. Pieces never overlap, come closer than a kerf or overhang their sheet, whether I cut to the exact
+   sizes or to my tape (stopping at the sheet's own size).
+9. Every piece that comes from a sheet is laid out exactly once, or its part is listed with a reason.
+10. Moving lines never changes a layout, and a plan without sheets has nothing about them in its report.
 
 ## Other rules
 - A part is held back if any of its sizes rests on a statement that's in a conflict. The other parts
@@ -45,14 +46,20 @@
 - A length that isn't a part's size may be zero or negative.
 - A length that's passed to an assembly, such as `top.opening`, is listed while it's free, but isn't
   among the known lengths.
+- A sheet's name is taken like a part's, so nothing else at the top of the plan can have it. Inside an
+  assembly, a name of its own hides a sheet as it hides any other, and `from` that name is a mistake.
+- A layout uses the exact kerf and the sheet's exact size, whatever they read on the tape.
 - Only the first mistake in a plan is reported. An assembly that's never used is checked only for
-  its syntax.
+  its syntax, so a `sheet` line in it is refused, but what its `from` names isn't looked up.
 - Parentheses and minus signs may be nested 999 deep. Numbers and arguments may wait on ones further
   down the plan about 4,000 deep, counting their operators. Anything deeper is refused. An argument in
-  a ring is never waited on, so this doesn't limit a ring.
+  a ring is never waited on, so this doesn't limit a ring. The limit stands even though the same chain
+  is accepted when each link rests on the one above it.
 - Assemblies may be nested 1,000 deep, and their uses may come to 1,000,000 statements in all, counting
   each argument as one. A named number, or one that's passed to an assembly, may have 1,000 digits
   above the line and 1,000 below. A plan that goes over one of these limits is refused.
+- A plan may lay out 10,000 pieces, on all of its sheets together. Parts that are "Not on a sheet" don't
+  count. A plan with more is refused, at the line of the part that takes it over.
 - A plan is also refused once it needs more than 2 GiB of memory or 60 seconds of computing. Waiting for
   input doesn't count. Near these limits, the machine and the order of the lines can decide. No option
   changes any of the limits, and the runtime's trace may come ahead of the message.
