@@ -5,18 +5,22 @@ import big { Integer }
 import ./assemblies { expanded }
 import ./formula { Formula }
 import ./names { Names }
-import ./syntax { Expression, Place, Plan, Statement, axes }
+import ./syntax { Expression, Place, Plan, Statement, axes, sheet_lengths }
 
 // `variables` has the names of the solver's variables: the millimeter, the lengths that were
-// declared with `let`, the parts' sizes, the arguments that are in rings, and the other lengths
-// that are passed to assemblies. In that order, a size that's still free is described by the user's
-// own lengths, and not the other way.
+// declared with `let` or `sheet`, the parts' sizes, the arguments that are in rings, and the
+// other lengths that are passed to assemblies. In that order, a size that's still free is described
+// by the user's own lengths, and not the other way.
 pub data Design {
   variables: List<Text>,
   length_count: Size,
+  sheets: List<Sheet>,
   parts: List<Part>,
   equations: List<Equation>,
 }
+
+// Its lengths are the variables from `first_variable` on, one for each of `sheet_lengths`.
+pub data Sheet { name: Text, first_variable: Size }
 
 // Its sizes are the variables from `first_variable` on, one for each axis.
 pub data Part { name: Text, count: Integer, first_variable: Size }
@@ -29,13 +33,14 @@ pub spec fn are_sizes_of(name: Str, variables: [Text], first: Int) -> Bool {
 }
 
 // `difference` is the left side minus the right. In `a = b = c`, `b = c` is chained to the equation
-// before it. `subject` is the first side, if that's just a name. It always is on a `let`, `part` or
-// `use` line, so it tells that line's statements apart.
+// before it. `subject` is the first side, if that's just a name. It always is on a `let`, `sheet`,
+// `part` or `use` line, so it tells that line's statements apart.
 pub data Equation { place: Place, subject: Text?, difference: Formula, is_chained: Bool }
 
 type Builder {
   names: Names = Names(),
   length_count: Size = 0,
+  sheets: List<Sheet> = [],
   parts: List<Part> = [],
   equations: List<Equation> = [],
   copies: Map<Text, Integer> = Map(),  // How many of each scope are built in all.
@@ -69,8 +74,8 @@ pub fn design_of(plan: Plan) -> Design {
     }
   }
 
-  Builder { names, length_count, parts, equations, .. } = take builder
-  Design { variables: names.variables, length_count, parts, equations }
+  Builder { names, length_count, sheets, parts, equations, .. } = take builder
+  Design { variables: names.variables, length_count, sheets, parts, equations }
 }
 
 fn Builder.declare_all(edit self, statements: [Statement]) {
@@ -107,10 +112,17 @@ fn Builder.declare(edit self, statement: Statement) {
     :unknown(name) => @names.declare_unknown(name, place)
     :number(name, value) => @names.declare(name, place, :number(value))
     :argument(name, value) => @names.declare(name, place, :argument(value))
+    :sheet(name) => @declare_sheet(name, place)
     :part(name, _) => @names.declare(name, place, :part)
     :use(use) => @names.declare(use.name, place, :use)
     :equation(_) => {}
   }
+}
+
+fn Builder.declare_sheet(edit self, name: Str, place: Place) {
+  @names.declare(name, place, :sheet)
+  @sheets.push(Sheet { name, first_variable: @names.variables.size })
+  for length in sheet_lengths { @names.declare_unknown("{name}.{length}", place) }
 }
 
 fn Builder.carry_out(edit self, statement: Statement) {
@@ -136,7 +148,7 @@ fn Builder.carry_out(edit self, statement: Statement) {
     :argument(name, value) => if @names.is_length(name, place) {
       @equate([:name(name), value], place)
     }
-    :unknown(_) => {}
+    :unknown(_) | :sheet(_) => {}
   }
 }
 

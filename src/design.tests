@@ -296,3 +296,45 @@ test "a hyphen subtracts if something other than an amount is beside it" {
   expect differences("let a = {written}") == equals_a(Fraction.of(70 * 254, 10))
   expect complaint("let left, x6ft, inner\nleft-2in = x6ft-2in = 6ft-inner") == "none"
 }
+
+const birch = "sheet birch: 96in by 48in by 18mm, kerf 1/8in"
+
+test "a sheet declares its four lengths, just as a `let` line would" {
+  design = design_of(parse("let a\nsheet oak: 2 * a by ? by 18mm, kerf 0\nlet b"))
+  expect design.variables
+    == ["mm", "a", "oak.length", "oak.width", "oak.thickness", "oak.kerf", "b"]
+  expect design.length_count == 6
+  expect design.sheets == [Sheet { name: "oak", first_variable: 2 }]
+  expect design.equations.map(equation => equation.difference)
+    == differences("let a, l = 2 * a, w, t = 18mm, k = 0, b")
+}
+
+test "a sheet needs all four of its lengths" {
+  (sizes, wanted, found) = each(
+    ("? by ?, kerf ?", "`by` and a thickness", "`, kerf ?`"),
+    ("? by ? by ?", "`, kerf` and the width of the saw's cut", "the end of the line"),
+    ("? by ? by ? kerf ?", "`, kerf` and the width of the saw's cut", "`kerf ?`"),
+    ("? by ? by ?, 3mm", "`kerf`", "`3mm`"),
+    ("? by ? by ?, kerf", "a length, a number or a name", "the end of the line"),
+  )
+  expect complaint("sheet oak: {sizes}") == "1: expected {wanted}, but found {found}"
+}
+
+test "a sheet can't be inside an assembly, even one that's never used" {
+  expect complaint("assembly box \{\n{birch}\n}\n{each("use a: box", "")}")
+    == "2: a sheet can't be inside an assembly"
+}
+
+test "a sheet's name is its own, and isn't a length" {
+  expect complaint("{birch}\n{each(birch, "let birch", "part birch: ? by ? by ?")}")
+    == "2: `birch` is also declared on line 1"
+  expect complaint("{birch}\nlet a = birch")
+    == "2: `birch` is a sheet. Name one of its sizes, such as `birch.width`"
+}
+
+test "`sheet` and `kerf` still work as names" {
+  expect differences("let sheet, kerf\nsheet = kerf\nsheet - kerf = 0\nsheet*2 = kerf")
+    == differences("let a, b\na = b\na - b = 0\na*2 = b")
+  expect complaint("part sheet: ? by ? by ?\nsheet.width = 1mm") == "none"
+  expect complaint("let kerf\nsheet sheet: ? by ? by ?, kerf kerf\nsheet.kerf = 1mm") == "none"
+}

@@ -42,6 +42,16 @@ pub fn LineReader.eat_keyword(edit self, keyword: Str) -> Bool {
   @eat(keyword)
 }
 
+// This is for a word such as `sheet`, which is a name too unless another word follows it.
+pub fn LineReader.eat_before_word(edit self, word: Str) -> Bool {
+  @is_before_word(word) and @eat(word)
+}
+
+fn LineReader.is_before_word(self, word: Str) -> Bool {
+  var ahead = copy self
+  ahead.eat_keyword(word) and not ahead.next_word().is_empty()
+}
+
 // Returns the word that comes next, if any, without consuming it.
 fn LineReader.next_word(self) -> Text {
   var ahead = @input

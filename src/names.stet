@@ -18,6 +18,7 @@ pub type Meaning =
   | number(Expression)
   | argument(Expression)
   | circular(number: Text)  // This is an argument by which that number rests on itself.
+  | sheet
   | part
   | use
 
@@ -207,6 +208,8 @@ fn Names.look_up(edit self, written: Str, place: Place) -> Quantity {
     }
     :circular(number) => fail rests_on_itself(number, @declarations[number].place)
     :use => fail place.mistake("`{written}` is an assembly. Name something in it, after a dot")
+    :sheet =>
+      fail place.mistake("`{written}` is a sheet. Name one of its sizes, such as `{written}.width`")
     :part =>
       fail place.mistake("`{written}` is a part. Name one of its sizes, such as `{written}.width`")
   }

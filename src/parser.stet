@@ -56,6 +56,9 @@ fn Parser.read_line(edit self, edit reader: LineReader) {
     name = reader.name()
     reader.need("=")
     @add(reader.line_number, :number(name, reader.expression()))
+  } else if reader.eat_before_word("sheet") {
+    if @open_assembly is not none { fail reader.mistake("a sheet can't be inside an assembly") }
+    @read_sheet(edit reader)
   } else if reader.eat_keyword("part") {
     @read_part(edit reader)
   } else if reader.eat_keyword("use") {
@@ -95,6 +98,24 @@ fn Parser.read_unknowns(edit self, edit reader: LineReader) {
   }
 }
 
+// sheet birch: 96in by 48in by ?, kerf 1/8in
+fn Parser.read_sheet(edit self, edit reader: LineReader) {
+  name = reader.name()
+  reader.need(":")
+  @add(reader.line_number, :sheet(name))
+  for index, axis in axes {
+    if index > 0 and not reader.eat_keyword("by") { fail reader.expected("`by` and a {axis}") }
+    @read_size(edit reader, "{name}.{axis}")
+  }
+
+  if not reader.eat(",") {
+    fail reader.expected("`, kerf` and the width of the saw's cut")
+  }
+
+  if not reader.eat_keyword("kerf") { fail reader.expected("`kerf`") }
+  @read_size(edit reader, "{name}.kerf")
+}
+
 // part side: 2 of height by ? by ply
 fn Parser.read_part(edit self, edit reader: LineReader) {
   name = reader.name()
@@ -102,9 +123,14 @@ fn Parser.read_part(edit self, edit reader: LineReader) {
   @add(reader.line_number, :part(name, read_count(edit reader)))
   for index, axis in axes {
     if index > 0 and not reader.eat_keyword("by") { fail reader.expected("`by` and a {axis}") }
-    if reader.eat("?") { continue }
-    @add(reader.line_number, :equation([:name("{name}.{axis}"), reader.expression()]))
+    @read_size(edit reader, "{name}.{axis}")
   }
+}
+
+// Reads what an unknown equals, or a `?` that leaves it to other equations.
+fn Parser.read_size(edit self, edit reader: LineReader, unknown: Str) {
+  if reader.eat("?") { return }
+  @add(reader.line_number, :equation([:name(unknown), reader.expression()]))
 }
 
 // assembly drawer(opening, height) {

@@ -448,3 +448,11 @@ test "moving an equation doesn't change which of a ring's arguments is called fr
   expect rows_of("{lines.join("\n")}\nassembly slot(opening) \{\n}", "Still free")
     == ["l.opening could be anything", "r.opening = l.opening"]
 }
+
+test "each length on a `sheet` line is a statement of its own" {
+  plan = "sheet oak: 2m by 1m by ?, kerf 3mm\noak.width = 2m"
+  expect rows_of(plan, "Lengths") == ["oak.length 2000mm", "oak.width in dispute", "oak.kerf 3mm"]
+  expect rows_of(plan, "Still free") == ["oak.thickness could be anything"]
+  expect rows_of(plan, "Conflicts")[2]
+    == "line 1, for oak.width: sheet oak: 2m by 1m by ?, kerf 3mm"
+}

@@ -33,6 +33,7 @@ pub type Kind =
   | unknown(name: Text)
   | number(name: Text, value: Expression)
   | equation(sides: List<Expression>)
+  | sheet(name: Text)
   | part(name: Text, count: Expression)
   | use(Use)
   | argument(name: Text, value: Expression)  // These are made when a use is expanded.
@@ -41,6 +42,9 @@ pub data Use { name: Text, count: Expression, assembly: Text, arguments: List<Ex
 
 // A part has an unknown for each of these, such as `side.width`.
 pub const axes: List<Text> = ["length", "width", "thickness"]
+
+// A sheet has an unknown for each of these, such as `birch.kerf`.
+pub const sheet_lengths: List<Text> = ["length", "width", "thickness", "kerf"]
 
 // Why a plan can't be read.
 pub data Mistake { line: Int, message: Text }
