@@ -22,8 +22,9 @@ pub data Design {
 // Its lengths are the variables from `first_variable` on, one for each of `sheet_lengths`.
 pub data Sheet { name: Text, first_variable: Size }
 
-// Its sizes are the variables from `first_variable` on, one for each axis.
-pub data Part { name: Text, count: Integer, first_variable: Size }
+// Its sizes are the variables from `first_variable` on, one for each axis. If it comes from a
+// sheet, `sheet` is an index into the design's.
+pub data Part { name: Text, count: Integer, first_variable: Size, sheet: Size? }
 
 // Whether the variables from `first` on have a part's name, as in `side.width`.
 pub spec fn are_sizes_of(name: Str, variables: [Text], first: Int) -> Bool {
@@ -89,7 +90,7 @@ fn Builder.declare_all(edit self, statements: [Statement]) {
     invariant @has_sizes(statements, at)
     invariant @names.variables.size == next_sizes(statements[..at], @length_count)
 
-    if statement.kind is :part(name, _) { declare_sizes(edit @names, name, statement.place) }
+    if statement.kind is :part(name, _, _) { declare_sizes(edit @names, name, statement.place) }
   }
 
   @names.open_rings()
@@ -113,14 +114,14 @@ fn Builder.declare(edit self, statement: Statement) {
     :number(name, value) => @names.declare(name, place, :number(value))
     :argument(name, value) => @names.declare(name, place, :argument(value))
     :sheet(name) => @declare_sheet(name, place)
-    :part(name, _) => @names.declare(name, place, :part)
+    :part(name, _, _) => @names.declare(name, place, :part)
     :use(use) => @names.declare(use.name, place, :use)
     :equation(_) => {}
   }
 }
 
 fn Builder.declare_sheet(edit self, name: Str, place: Place) {
-  @names.declare(name, place, :sheet)
+  @names.declare(name, place, :sheet(@sheets.size))
   @sheets.push(Sheet { name, first_variable: @names.variables.size })
   for length in sheet_lengths { @names.declare_unknown("{name}.{length}", place) }
 }
@@ -128,7 +129,7 @@ fn Builder.declare_sheet(edit self, name: Str, place: Place) {
 fn Builder.carry_out(edit self, statement: Statement) {
   claim (old @names.variables).is_prefix_of(@names.variables)
   claim if succeeds {
-    if statement.kind is :part(name, _) {
+    if statement.kind is :part(name, _, _) {
       @parts.size == (old @parts).size + 1
         and (old @parts).is_prefix_of(@parts)
         and @parts[@parts.size - 1].name == statement.place.qualify(name)
@@ -142,7 +143,10 @@ fn Builder.carry_out(edit self, statement: Statement) {
   place = statement.place
   match statement.kind {
     :equation(sides) => @equate(sides, place)
-    :part(name, count) => @add_part(place.qualify(name), @total_count(count, place))
+    :part(name, count, sheet) => {
+      total = @total_count(count, place)
+      @add_part(place.qualify(name), total, sheet.map(each => @names.sheet_named(each, place)))
+    }
     :use(use) => @copies[place.qualify(use.name)] = @total_count(use.count, place)
     :number(name, _) => _ = @names.is_length(name, place)
     :argument(name, value) => if @names.is_length(name, place) {
@@ -156,9 +160,9 @@ fn Builder.total_count(edit self, count: Expression, place: Place) -> Integer {
   @names.count_of(count, place).mul(@copies[place.scope])
 }
 
-fn Builder.add_part(edit self, name: Str, take count: Integer) {
+fn Builder.add_part(edit self, name: Str, take count: Integer, sheet: Size?) {
   first_variable = 1 + @length_count + axes.size * @parts.size
-  @parts.push(Part { name, count, first_variable })
+  @parts.push(Part { name, count, first_variable, sheet })
 }
 
 fn Builder.equate(edit self, sides: [Expression], place: Place) {

@@ -338,3 +338,61 @@ test "`sheet` and `kerf` still work as names" {
   expect complaint("part sheet: ? by ? by ?\nsheet.width = 1mm") == "none"
   expect complaint("let kerf\nsheet sheet: ? by ? by ?, kerf kerf\nsheet.kerf = 1mm") == "none"
 }
+
+fn sheets_of_parts(text: Str) -> List<Size?> {
+  design_of(parse(text)).parts.map(part => part.sheet)
+}
+
+test "`from` gives a part its sheet's thickness, whatever its width ends with" {
+  width =
+    each("?", "3in", "3\"", "0", "birch.width / 2", "birch.width * 3/4", "birch.width * 1 1/2")
+  start = "part side: 2 of 1m by {width}"
+  expect differences("{start} from birch\n{birch}")
+    == differences("{start} by birch.thickness\n{birch}")
+  expect sheets_of_parts("{start} from birch\n{birch}") == [0]
+  expect sheets_of_parts("{start} by birch.thickness\n{birch}") == [none]
+}
+
+test "a part in an assembly can come from a sheet that's declared anywhere" {
+  expect sheets_of_parts("""
+    {birch}
+    use a: box
+    assembly box \{
+      part back: ? by ? from thin
+      part side: ? by ? from birch
+    }
+    sheet thin: ? by ? by ?, kerf ?
+    """)
+    == [1, 0]
+}
+
+test "`from` has to name a sheet" {
+  other = each("let ply", "number ply = 2", "part ply: ? by ? by ?", "use ply: box")
+  expect complaint("{other}\npart side: ? by ? from ply\nassembly box \{\nlet thickness\n}")
+    == "2: `ply` isn't a sheet"
+
+  (rest, message) = each(
+    ("oak", "`oak` isn't declared"),
+    ("", "expected a name, but found the end of the line"),
+    ("18mm", "expected a name, but found `18mm`"),
+    ("birch.thickness", "expected the end of the line, but found `.thickness`"),
+    ("birch by 18mm", "expected the end of the line, but found `by 18mm`"),
+  )
+  expect complaint("{birch}\npart side: ? by ? from {rest}") == "2: {message}"
+}
+
+test "an assembly's own name hides a sheet" {
+  (parameters, own, arguments) =
+    each(("", "let birch", ""), ("", "part birch: ? by ? by ?", ""), ("birch", "", "1mm"))
+  box = "assembly box({parameters}) \{\npart side: ? by ? from birch\n{own}\n}"
+  expect complaint("{box}\nuse a: box({arguments})\n{birch}") == "2: `birch` isn't a sheet (in `a`)"
+}
+
+test "`from` still works as a name" {
+  expect differences("let from\nfrom = 1mm\npart p: from by from by from")
+    == differences("let a\na = 1mm\npart p: a by a by a")
+  expect sheets_of_parts("sheet from: ? by ? by ?, kerf ?\npart p: ? by from.width / 2 from from")
+    == [0]
+  expect complaint("let from, a = 2 from")
+    == "1: `from` isn't one of the units mm, cm, m, in and ft. To multiply, write `*`"
+}

@@ -161,7 +161,8 @@ fn LineReader.lone_amount(edit self) -> Amount? {
 
   unit = @unit()
   word = @next_word()
-  if unit is none and not word.is_empty() and not keywords.has(word) {
+  may_follow = word.is_empty() or keywords.has(word) or @is_before_word("from")
+  if unit is none and not may_follow {
     fail @mistake("`{word}` isn't one of the units mm, cm, m, in and ft. To multiply, write `*`")
   }
 

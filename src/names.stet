@@ -18,7 +18,7 @@ pub type Meaning =
   | number(Expression)
   | argument(Expression)
   | circular(number: Text)  // This is an argument by which that number rests on itself.
-  | sheet
+  | sheet(index: Size)
   | part
   | use
 
@@ -152,6 +152,14 @@ pub fn Names.count_of(edit self, expression: Expression, place: Place) -> Intege
   fail place.mistake("a count has to be a whole number, and at least 1")
 }
 
+// Returns the index of the sheet that a `from` names.
+pub fn Names.sheet_named(self, written: Str, place: Place) -> Size {
+  declaration = @declarations.get(@full_name(written, place))
+    else fail place.mistake("`{written}` isn't declared")
+  :sheet(index) = declaration.meaning else fail place.mistake("`{written}` isn't a sheet")
+  index
+}
+
 // This also reports a mistake in the name's definition, even if nothing uses it.
 pub fn Names.is_length(edit self, name: Str, place: Place) -> Bool {
   @look_up(name, place) is :length(_)
@@ -208,7 +216,7 @@ fn Names.look_up(edit self, written: Str, place: Place) -> Quantity {
     }
     :circular(number) => fail rests_on_itself(number, @declarations[number].place)
     :use => fail place.mistake("`{written}` is an assembly. Name something in it, after a dot")
-    :sheet =>
+    :sheet(_) =>
       fail place.mistake("`{written}` is a sheet. Name one of its sizes, such as `{written}.width`")
     :part =>
       fail place.mistake("`{written}` is a part. Name one of its sizes, such as `{written}.width`")

@@ -1,7 +1,9 @@
 // Turns a plan's text into statements. Each one takes a single line.
 import ./fraction { Fraction }
 import ./line_reader { LineReader }
-import ./syntax { Assembly, Expression, Kind, Mistake, Place, Plan, Statement, Use, axes }
+import ./syntax {
+  Assembly, Expression, Kind, Mistake, Place, Plan, Statement, Use, axes, sheet_lengths,
+}
 import ./tape { Tape }
 
 type Parser {
@@ -102,35 +104,54 @@ fn Parser.read_unknowns(edit self, edit reader: LineReader) {
 fn Parser.read_sheet(edit self, edit reader: LineReader) {
   name = reader.name()
   reader.need(":")
-  @add(reader.line_number, :sheet(name))
-  for index, axis in axes {
-    if index > 0 and not reader.eat_keyword("by") { fail reader.expected("`by` and a {axis}") }
-    @read_size(edit reader, "{name}.{axis}")
-  }
-
+  length = read_size(edit reader)
+  width = read_next_size(edit reader, "width")
+  thickness = read_next_size(edit reader, "thickness")
   if not reader.eat(",") {
     fail reader.expected("`, kerf` and the width of the saw's cut")
   }
 
   if not reader.eat_keyword("kerf") { fail reader.expected("`kerf`") }
-  @read_size(edit reader, "{name}.kerf")
+  kerf = read_size(edit reader)
+
+  @add(reader.line_number, :sheet(name))
+  @add_sizes(reader.line_number, name, sheet_lengths, [length, width, thickness, kerf])
 }
 
 // part side: 2 of height by ? by ply
+// part side: 2 of height by ? from birch
 fn Parser.read_part(edit self, edit reader: LineReader) {
   name = reader.name()
   reader.need(":")
-  @add(reader.line_number, :part(name, read_count(edit reader)))
-  for index, axis in axes {
-    if index > 0 and not reader.eat_keyword("by") { fail reader.expected("`by` and a {axis}") }
-    @read_size(edit reader, "{name}.{axis}")
+  count = read_count(edit reader)
+  length = read_size(edit reader)
+  width = read_next_size(edit reader, "width")
+  sheet: Text? = if reader.eat_keyword("from") { reader.name() } else { none }
+  thickness: Expression? = if sheet is some(source) {
+    :name("{source}.thickness")
+  } else {
+    read_next_size(edit reader, "thickness")
   }
+
+  @add(reader.line_number, :part(name, count, sheet))
+  @add_sizes(reader.line_number, name, axes, [length, width, thickness])
 }
 
-// Reads what an unknown equals, or a `?` that leaves it to other equations.
-fn Parser.read_size(edit self, edit reader: LineReader, unknown: Str) {
-  if reader.eat("?") { return }
-  @add(reader.line_number, :equation([:name(unknown), reader.expression()]))
+// Returns none for a `?`, which leaves the size to other equations.
+fn read_size(edit reader: LineReader) -> Expression? {
+  if reader.eat("?") { none } else { reader.expression() }
+}
+
+fn read_next_size(edit reader: LineReader, axis: Str) -> Expression? {
+  if not reader.eat_keyword("by") { fail reader.expected("`by` and a {axis}") }
+  read_size(edit reader)
+}
+
+// Adds an equation for each size that's given, such as `side.width = depth`.
+fn Parser.add_sizes(edit self, line: Int, owner: Str, names: [Text], sizes: [Expression?]) {
+  for at, size in sizes {
+    if size is some(value) { @add(line, :equation([:name("{owner}.{names[at]}"), value])) }
+  }
 }
 
 // assembly drawer(opening, height) {

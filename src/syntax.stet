@@ -34,7 +34,7 @@ pub type Kind =
   | number(name: Text, value: Expression)
   | equation(sides: List<Expression>)
   | sheet(name: Text)
-  | part(name: Text, count: Expression)
+  | part(name: Text, count: Expression, sheet: Text?)
   | use(Use)
   | argument(name: Text, value: Expression)  // These are made when a use is expanded.
 
