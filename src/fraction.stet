@@ -55,6 +55,12 @@ pub fn Fraction.sign(self) -> Int { @numerator.sign() }
 pub fn Fraction.is_zero(self) -> Bool { @numerator.is_zero() }
 pub fn Fraction.is_whole(self) -> Bool { @denominator.to_int() == 1 }
 
+pub fn Fraction.exceeds(self, other: Fraction) -> Bool {
+  claim result == (@top() * other.bottom() > other.top() * @bottom())
+
+  @numerator.mul(other.denominator).compare(other.numerator.mul(@denominator)) > 0
+}
+
 pub fn Fraction.negated(self) -> Fraction {
   claim result.top() == -@top() and result.bottom() == @bottom()
 

@@ -15,6 +15,7 @@ test "arithmetic agrees with the school rules" (a: Small, b: Divisor, c: Small, 
   expect left.minus(right) == Fraction.of(a * d - c * b, b * d)
   expect left.times(right) == Fraction.of(a * c, b * d)
   if c != 0 { expect left.over(right) == Fraction.of(a * d, b * c) }
+  expect left.exceeds(right) == (a * d > c * b)
   expect left.is_whole() == (a % b == 0)
 }
 
