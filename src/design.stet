@@ -24,7 +24,7 @@ pub data Sheet { name: Text, first_variable: Size }
 
 // Its sizes are the variables from `first_variable` on, one for each axis. If it comes from a
 // sheet, `sheet` is an index into the design's.
-pub data Part { name: Text, count: Integer, first_variable: Size, sheet: Size? }
+pub data Part { name: Text, line: Int, count: Integer, first_variable: Size, sheet: Size? }
 
 // Whether the variables from `first` on have a part's name, as in `side.width`.
 pub spec fn are_sizes_of(name: Str, variables: [Text], first: Int) -> Bool {
@@ -145,7 +145,7 @@ fn Builder.carry_out(edit self, statement: Statement) {
     :equation(sides) => @equate(sides, place)
     :part(name, count, sheet) => {
       total = @total_count(count, place)
-      @add_part(place.qualify(name), total, sheet.map(each => @names.sheet_named(each, place)))
+      @add_part(name, place, total, sheet.map(each => @names.sheet_named(each, place)))
     }
     :use(use) => @copies[place.qualify(use.name)] = @total_count(use.count, place)
     :number(name, _) => _ = @names.is_length(name, place)
@@ -160,9 +160,9 @@ fn Builder.total_count(edit self, count: Expression, place: Place) -> Integer {
   @names.count_of(count, place).mul(@copies[place.scope])
 }
 
-fn Builder.add_part(edit self, name: Str, take count: Integer, sheet: Size?) {
+fn Builder.add_part(edit self, name: Str, place: Place, take count: Integer, sheet: Size?) {
   first_variable = 1 + @length_count + axes.size * @parts.size
-  @parts.push(Part { name, count, first_variable, sheet })
+  @parts.push(Part { name: place.qualify(name), line: place.line, count, first_variable, sheet })
 }
 
 fn Builder.equate(edit self, sides: [Expression], place: Place) {
