@@ -54,3 +54,16 @@ test "feet and inches that are joined by a hyphen are refused" with scenarios {
     )
   })
 }
+
+test "a part that's not on its sheet exits with 1, and a mistake with sheets with 2"
+    with scenarios {
+  with_tool(() => {
+    oak = "sheet oak: 2m by 1m by 18mm, kerf 3mm\npart side: "
+    expect run_command("", input: "{oak}2 of 2m by 1m from oak").exit_code == 0
+    expect run_command("", input: "{oak}2 of 1m by 2m from oak").exit_code == 1
+    expect run_command("", input: "{oak}10001 of 2m by 1m from oak")
+      == refusal("line 2: the plan would lay out more than 10,000 pieces")
+    expect run_command("", input: "let ply = 18mm\npart side: 2 of 720mm by 560mm from ply\n")
+      == refusal("line 2: `ply` isn't a sheet")
+  })
+}

@@ -2,7 +2,9 @@
 import unicode
 import ./formula { Formula }
 import ./fraction { Fraction }
+import ./layout { Layout, lay_out }
 import ./outcome { Outcome, sizes_of, work_out }
+import ./packing { Strip }
 import ./parser { parse }
 import ./rounding { Rounding }
 import ./solver { Solution }
@@ -10,14 +12,18 @@ import ./syntax { Place, Plan, axes }
 
 pub data Report { text: Text, is_finished: Bool }
 
-type Writer { plan: Plan, outcome: Outcome, rounding: Rounding }
+type Writer { plan: Plan, outcome: Outcome, layout: Layout, rounding: Rounding }
 
 pub fn report_on(text: Str, show_steps: Bool = false) -> Report {
   plan = parse(text)
-  var writer = Writer { rounding: Rounding(plan.tape), outcome: work_out(plan), plan }
+  outcome = work_out(plan)
+  layout = lay_out(outcome.design, outcome.findings, plan.tape)
+  var writer = Writer { rounding: Rounding(plan.tape), outcome, layout, plan }
   sections = [
     if show_steps { writer.steps() } else { "" },
     writer.cut_list(),
+    writer.sheets_to_buy(),
+    writer.left_off(),
     writer.lengths(),
     writer.footnotes(),
     writer.held_parts(),
@@ -26,7 +32,7 @@ pub fn report_on(text: Str, show_steps: Bool = false) -> Report {
   ]
   Report {
     text: sections.filter(each => not each.is_empty()).join("\n"),
-    is_finished: writer.outcome.is_finished(),
+    is_finished: writer.outcome.is_finished() and writer.layout.left_off.is_empty(),
   }
 }
 
@@ -74,6 +80,44 @@ fn Writer.cut_list(edit self) -> Text {
 
   if rows.size == 1 { return section("Cut list", [["nothing to cut yet"]]) }
   section("Cut list", rows, [:right])
+}
+
+// Has a section for each kind of sheet that has pieces laid out.
+fn Writer.sheets_to_buy(edit self) -> Text {
+  incomplete = Set.of(@layout.left_off.map(each => each.sheet))
+  var sections = List<Text>()
+  for at, strips in @layout.strips {
+    last_sheet = strips.map(strip => strip.sheet).max() else continue
+    var rows: List<List<Text>> = [["Sheet", "Rip", "Crosscut"]]
+    for strip in strips.sorted_by(each => each.sheet) {
+      rows.push(["{strip.sheet + 1}", @rounding.show(strip.pieces[0].size.width), crosscuts(strip)])
+    }
+
+    sheets = if last_sheet == 0 { "1 sheet" } else { "{last_sheet + 1} sheets" }
+    so_far = if incomplete.has(at) { " so far" } else { "" }
+    title = "Buy {sheets} of {@outcome.design.sheets[at].name}{so_far}"
+    sections.push(section(title, rows, [:right]))
+  }
+
+  sections.join("\n")
+}
+
+fn crosscuts(strip: Strip) -> Text {
+  strip.pieces.chunks_by(piece => piece.name).map(run => "{run.size} of {run[0].name}").join(", ")
+}
+
+fn Writer.left_off(self) -> Text {
+  section("Not on a sheet", @layout.left_off.map(each => {
+    sheet = @outcome.design.sheets[each.sheet].name
+    [
+      each.part.name,
+      match each.reason {
+        :not_on_cut_list => "not on the cut list"
+        :check(length) => "check {sheet}.{length}"
+        :too_large => "too large for {sheet}"
+      },
+    ]
+  }))
 }
 
 // Says why each of the other parts isn't on the cut list.
