@@ -1,5 +1,6 @@
 // Lays pieces out on one kind of sheet, in strips that are ripped along it and then crosscut.
 import ./fraction { Fraction }
+import ./leftovers { Leftovers }
 import ./tape { Tape }
 
 pub data Rectangle { length: Fraction, width: Fraction }
@@ -40,8 +41,8 @@ fn Piece.goes_before(self, other: Piece) -> Bool {
 type Packer {
   stock: Stock,
   strips: List<Strip> = [],
-  lengths_left: List<Fraction> = [],  // This has an item for each strip,
-  widths_left: List<Fraction> = [],   // and this has one for each sheet.
+  lengths_left: Leftovers = Leftovers(),  // This has an amount for each strip,
+  widths_left: Leftovers = Leftovers(),   // and this has one for each sheet.
 }
 
 // Returns the strips in the order that they were started in.
@@ -55,25 +56,15 @@ pub fn pack(pieces: [Piece], stock: Stock) -> List<Strip> {
 }
 
 fn Packer.place(edit self, piece: Piece) {
-  at = first_with_room(@lengths_left, piece.room.length) else @start_strip(piece.room.width)
+  at = @lengths_left.first_with(piece.room.length) else @start_strip(piece.room.width)
   @strips[at].pieces.push(piece)
-  @lengths_left[at] = @lengths_left[at].minus(piece.room.length).minus(@stock.kerf)
+  @lengths_left.set(at, @lengths_left.amounts[at].minus(piece.room.length).minus(@stock.kerf))
 }
 
 // Returns the new strip's index.
 fn Packer.start_strip(edit self, width: Fraction) -> Size {
-  sheet = first_with_room(@widths_left, width) else @start_sheet()
-  @widths_left[sheet] = @widths_left[sheet].minus(width).minus(@stock.kerf)
+  sheet = @widths_left.first_with(width) else @widths_left.add(@stock.size.width)
+  @widths_left.set(sheet, @widths_left.amounts[sheet].minus(width).minus(@stock.kerf))
   @strips.push(Strip { sheet, width, pieces: [] })
-  @lengths_left.push(@stock.size.length)
-  @strips.size - 1
-}
-
-fn Packer.start_sheet(edit self) -> Size {
-  @widths_left.push(@stock.size.width)
-  @widths_left.size - 1
-}
-
-fn first_with_room(amounts_left: [Fraction], room: Fraction) -> Size? {
-  amounts_left.find_where(left => not room.exceeds(left))
+  @lengths_left.add(@stock.size.length)
 }

@@ -111,3 +111,15 @@ awk 'BEGIN {
 }' > ring.plan
 "$PROGRAM" ring.plan > out
 test "$(grep -Ec '^ +1 +b[0-9]+\.shelf +450mm +300mm +18mm$' out)" = 1000
+
+# As many pieces as may be laid out. They all differ, and each needs a sheet of its own.
+awk 'BEGIN {
+  print "sheet birch: 96in by 48in by 3/4in, kerf 1/8in"
+  for (i = 1; i <= 10000; i++) printf "part p%d: 50in + 1in / %d by 25in + 1in / %d from birch\n", i, i, i
+}' > pieces.plan
+"$PROGRAM" pieces.plan > out
+grep -q '^Buy 10000 sheets of birch$' out
+grep -Eq '^ +10000 +25in \[[0-9]+\] +1 of p10000$' out
+
+echo 'part more: 1in by 1in from birch' >> pieces.plan
+expect_refusal pieces.plan 'line 10002: the plan would lay out more than 10,000 pieces'
