@@ -10,6 +10,10 @@ pub spec fn Fraction.equals(self, top: Int, bottom: Int) -> Bool {
   @top() * bottom == top * @bottom()
 }
 
+pub spec fn Fraction.is_at_most(self, other: Fraction) -> Bool {
+  @top() * other.bottom() <= other.top() * @bottom()
+}
+
 pub spec fn Fraction.top(self) -> Int { @numerator.value() }
 pub spec fn Fraction.bottom(self) -> Int { @denominator.value() }
 
@@ -56,7 +60,7 @@ pub fn Fraction.is_zero(self) -> Bool { @numerator.is_zero() }
 pub fn Fraction.is_whole(self) -> Bool { @denominator.to_int() == 1 }
 
 pub fn Fraction.exceeds(self, other: Fraction) -> Bool {
-  claim result == (@top() * other.bottom() > other.top() * @bottom())
+  claim result == not @is_at_most(other)
 
   @numerator.mul(other.denominator).compare(other.numerator.mul(@denominator)) > 0
 }

@@ -7,10 +7,16 @@ const block_size = 64
 // Without it, 10,000 pieces that each need a sheet take 100 million comparisons.
 pub type Leftovers { pub readonly amounts: List<Fraction>, largest: List<Fraction> }
 
-pub fn Leftovers.new() -> Leftovers { Leftovers { amounts: [], largest: [] } }
+pub fn Leftovers.new() -> Leftovers {
+  claim result.amounts.is_empty()
+
+  Leftovers { amounts: [], largest: [] }
+}
 
 // Returns the new amount's index.
 pub fn Leftovers.add(edit self, amount: Fraction) -> Size {
+  claim @amounts == old @amounts + [amount] and result == (old @amounts).size
+
   at = @amounts.size
   if at % block_size == 0 { @largest.push(amount) }
   @amounts.push(amount)
@@ -18,13 +24,17 @@ pub fn Leftovers.add(edit self, amount: Fraction) -> Size {
   at
 }
 
-pub fn Leftovers.set(edit self, at: Size, take amount: Fraction) {
+pub fn Leftovers.set(edit self, at: Size, amount: Fraction) {
+  claim @amounts == (old @amounts).with_item_at(at, amount)
+
   @amounts[at] = amount
   @refresh(at / block_size)
 }
 
 // Returns the index of the first amount that's at least `room`.
 pub fn Leftovers.first_with(self, room: Fraction) -> Size? {
+  claim if result is some(at) { at < @amounts.size and room.is_at_most(@amounts[at]) }
+
   block = try @largest.find_where(amount => not room.exceeds(amount))
   start = block * block_size
   start + try @amounts[start..].find_where(amount => not room.exceeds(amount))
