@@ -72,15 +72,17 @@ pub spec fn leaves_room(
   size.is_at_most(room) and (reading.is_at_most(room) or room == whole) and room.is_at_most(whole)
 }
 
+pub spec fn Piece.has_room(self, stock: Stock, tape: Tape) -> Bool {
+  leaves_room(@room.length, @size.length, tape.reading(@size.length), stock.size.length)
+    and leaves_room(@room.width, @size.width, tape.reading(@size.width), stock.size.width)
+}
+
 // Returns none if the piece is too large. It's never turned, because of the grain.
 pub fn Stock.piece(self, name: Str, size: Rectangle, tape: Tape) -> Piece? {
   claim (result is not none)
     == (size.length.is_at_most(@size.length) and size.width.is_at_most(@size.width))
   claim if result is some(piece) {
-    piece.name == name
-      and piece.size == size
-      and leaves_room(piece.room.length, size.length, tape.reading(size.length), @size.length)
-      and leaves_room(piece.room.width, size.width, tape.reading(size.width), @size.width)
+    piece.name == name and piece.size == size and piece.has_room(self, tape)
   }
 
   if size.length.exceeds(@size.length) or size.width.exceeds(@size.width) { return none }
