@@ -106,7 +106,6 @@ pub fn lay_out(design: Design, findings: Findings, tape: Tape) -> Layout {
   var pieces = List.filled(design.sheets.size, List<Piece>())
   var left_off = List<LeftOff>(), total = 0
   for done, part in design.parts {
-    invariant pieces.size == design.sheets.size
     invariant every at, list in pieces {
       every piece in list {
         is_wanted(piece, design.parts, at, statuses)
@@ -132,7 +131,6 @@ pub fn lay_out(design: Design, findings: Findings, tape: Tape) -> Layout {
     if count > max_pieces - total { fail too_many_pieces(part) }
     total += count
     add_copies(edit pieces[sheet], piece, count)
-    prove is_wanted(piece, design.parts, sheet, statuses)
   }
 
   var strips = List<List<Strip>>()

@@ -132,11 +132,6 @@ pub fn pack(pieces: [Piece], stock: Stock) -> List<Strip> {
 
   var packer = Packer { stock }
   for at, piece in ordered {
-    invariant packer.stock == stock
-    invariant every strip in packer.strips {
-      every each in strip.pieces { pieces.has(each) }
-    }
-
     invariant every name: Text {
       count_in(packer.strips, name) == ordered[..at].count(each => each.name == name)
     }

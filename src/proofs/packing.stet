@@ -37,14 +37,6 @@ proof fn less_twice_agrees(
   claim is_value(after, less(less(ratio, size), kerf))
 }
 
-proof fn fits_in_ratio(size: Fraction, left: Fraction, ratio: Ratio) {
-  require ratio.bottom > 0, is_value(left, ratio), size.is_at_most(left)
-  claim less(ratio, size).top >= 0
-
-  mul_monotonic(size.top() * left.bottom(), left.top() * size.bottom(), ratio.bottom)
-  prove less(ratio, size).top * left.bottom() >= 0
-}
-
 proof fn one_more_cut(
   left: Fraction,
   after: Fraction,
@@ -58,8 +50,6 @@ proof fn one_more_cut(
   claim is_left(after, sizes + [size], kerf, whole)
 
   less_twice_agrees(left, left_of(whole, sizes, kerf), size, kerf, after)
-  fits_in_ratio(size, left, left_of(whole, sizes, kerf))
-  prove (sizes + [size])[..sizes.size] == sizes
   prove every at in 0..sizes.size { (sizes + [size])[..at] == sizes[..at] }
 }
 
