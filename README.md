@@ -1,15 +1,15 @@
 # cutlist
 
 Describe a cabinet's parts by how they relate, in any order, and get a cut list. If the plywood turns
-out thinner than its label, change one line. It also tells you which lengths are still free, and
-which statements conflict.
+out thinner than its label, change one line. It also tells you how many sheets to buy and how to
+cut them up, which lengths are still free, and which statements conflict.
 
     stet build -o tmp/cutlist
     tmp/cutlist examples/cabinet.plan
 
 With no file, it reads standard input. `--steps` also shows what each statement settled when it was
-met. It exits with 0 if the plan is finished, 1 if anything is free, refused or in conflict, 2 if
-the plan can't be read or is too large, and 3 if the output couldn't be written.
+met. It exits with 0 if the plan is finished, 1 if anything is free, refused, in conflict or left
+off its sheet, 2 if the plan can't be read or is too large, and 3 if the output couldn't be written.
 
 ## A plan
 
@@ -51,6 +51,8 @@ Each statement takes one line, and `#` starts a comment. A name can be used abov
 | `a + 2 * ply = b = 30in` | Says that lengths are equal. Unknowns can be on any side. |
 | `number shelves = 3` | Names a plain number, for use as a count or a factor. |
 | `part door: 2 of height by ? by ply` | Adds a part, with the unknowns `door.length`, `door.width` and `door.thickness`. `?` leaves a size to other equations, and `2 of` is optional. |
+| `sheet birch: 96in by 48in by 18mm, kerf 1/8in` | Declares a kind of sheet, with the unknowns `birch.length`, `birch.width`, `birch.thickness` and `birch.kerf`. Each needs a length or a `?`. The kerf is what the saw removes. It can't be inside an assembly. |
+| `part side: 2 of height by depth from birch` | Stands for `by birch.thickness`, and also lays the part out on that sheet, even from inside an assembly. |
 | `assembly drawer(opening) {` … `}` | Defines statements to reuse. Each use gets its own copy of the names that are declared inside. It can also see the names at the top of the plan. |
 | `use top: 2 of drawer(inside)` | Uses an assembly, whose names become `top.runner`, `top.front.width` and so on. An argument is a length, known or not, or a number. |
 | `tape 1/32in` | Sets the unit and the step to print in. Without it, that's 1/16in if the plan has any inches or feet, and otherwise 1mm. |
@@ -69,13 +71,48 @@ on itself, even by way of an argument.
 
 A part stays off the cut list, with the reason, if one of its sizes is free, is zero or less, or rests
 on a statement that's in a conflict. For this, each equation on a `let` line, each size on a `part`
-line and each argument of a `use` is a statement of its own.
+or `sheet` line and each argument of a `use` is a statement of its own.
+
+## Sheets
+
+    sheet birch: 96in by 48in by 3/4in, kerf 1/8in
+    part shelf: 5 of 22in by 12in from birch
+    part top: 30in by 20in from birch
+    part side: 2 of 30in by 24in from birch
+
+prints this after the cut list:
+
+    Buy 2 sheets of birch
+      Sheet  Rip   Crosscut
+          1  24in  2 of side, 1 of top
+          1  12in  4 of shelf
+          2  12in  1 of shelf
+
+Each row is a strip, which you rip along the sheet's length and then crosscut. Because of the grain, a
+piece's length always runs along the sheet's. Each way, a piece takes up the larger of its exact size
+and its reading on the tape, but never more than the sheet's own size. There's one kerf between
+neighbors, and none at the edges.
+
+The widest piece goes first, then the longest, and then they go by name. Each is put in the earliest
+strip that has enough length left. If none has, it starts a strip on the first sheet that has enough
+width left, or else on a new sheet. **This isn't always the fewest sheets.** A plan that would lay out
+over 10,000 pieces is refused.
+
+A `from` part that isn't laid out is listed under "Not on a sheet", and its sheet's heading ends with
+"so far". The reason is the first of these that applies:
+
+- `not on the cut list`.
+- `check birch.length`, `birch.width` or `birch.kerf`, if that's free, in dispute, or zero or less. A
+  kerf of zero is fine.
+- `too large for birch`, if its exact length or width exceeds the sheet's.
+
+`sheet`, `kerf` and `from` can also be used as names.
 
 ## What's proved, and what isn't
 
 The proofs start from the equations that a plan's text was turned into, and stop at the exact sizes
-that the report is written from. They cover every run that prints a report. The main claims
-are on `work_out`, in src/outcome.stet.
+and the strips that the report is written from. They cover every run that prints a report. The main
+claims are on `work_out`, in src/outcome.stet, and on `lay_out`, in src/layout.stet.
 
 - Adding, subtracting, multiplying and dividing fractions is exact, at any size. That a common
   factor really divides both numbers is checked each time a fraction is reduced.
@@ -94,6 +131,11 @@ are on `work_out`, in src/outcome.stet.
   and it calls none of them a conflict.
 - A reading on the tape is at the nearest mark, and a tie goes away from zero. A length that's less
   than half a step from zero is left as it is, so none reads as zero or changes its sign.
+- The pieces in a strip fit along the sheet, and the strips on a sheet fit across it, with a kerf
+  between neighbors. Each piece has room for its exact size, and for its reading on the tape up to the
+  sheet's own size. That it takes up no more width than its strip is checked as each piece is placed.
+- Every piece of a `from` part is laid out exactly once, on its own kind of sheet and at the cut list's
+  sizes, unless the part is listed. A part is listed only if one of the reasons applies.
 
 These are only tested:
 
@@ -102,6 +144,11 @@ These are only tested:
   only tested that `6ft-2in` is refused, that one use's unknowns never leak into another's, and that
   moving a plan's lines just reorders its equations. Generated plans with nested assemblies and with
   rings are compared with separate models, and shuffled.
+- Which sheet a `from` means, and which unknowns are that sheet's. The order that pieces are placed in,
+  which strip and sheet each gets, and so how many sheets to buy and that moving lines changes no
+  layout. That a piece takes up no more room than it needs, which reason is given, and that the printed
+  Rip is wide enough for its strip's pieces. Generated plans with sheets are compared with a separate
+  model, and shuffled, and their reports are followed to the exact sizes and to the tape.
 - That fractions are kept in lowest terms, which telling a whole count or an exact reading relies on.
 - That a conflict names no spare statement, that no more is put in dispute than has to be, and how
   far off a conflict is. These are compared with a separate model, on generated equations.
@@ -115,4 +162,4 @@ A plan that needs more than 2 GiB of memory or 60 seconds of computing is stoppe
 and no report. The last line on standard error says which, after a trace from the runtime. 20,000 uses
 of an assembly take about a second. A chain of lengths that each rest on the last takes memory by its
 square, about 200 MB for 2,000. With a part on each link, a chain or a ring of arguments also takes
-time by its cube, about 3 seconds for 1,000.
+time by its cube, about 3 seconds for 1,000. Laying out 10,000 pieces takes about half a second.
