@@ -142,6 +142,7 @@ pub fn pack(pieces: [Piece], stock: Stock) -> List<Strip> {
   packer.strips
 }
 
+// allow(slow-guard): it's one comparison for each piece.
 fn Packer.place(edit self, piece: Piece) {
   require not piece.room.length.exceeds(@stock.size.length)
   claim @stock == old @stock
@@ -177,6 +178,7 @@ fn Packer.place(edit self, piece: Piece) {
 }
 
 // Returns the new strip's index.
+// allow(slow-guard): it's one comparison for each strip.
 fn Packer.start_strip(edit self, width: Fraction) -> Size {
   require not width.exceeds(@stock.size.width)
   claim @stock == old @stock
