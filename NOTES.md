@@ -1,7 +1,9 @@
 # Notes
 
 ## Open questions
-None.
+- With `--group`, parts can read the same on the tape and still differ in their exact sizes. Their row
+  has all of their footnotes (see below), but doesn't say which part each is for. The report without
+  `--group` does. Should the row say so too?
 
 ## Rules that must always hold
 1. My lengths stay exact. Nothing is rounded until it's printed.
@@ -17,6 +19,8 @@ None.
    sizes or to my tape (stopping at the sheet's own size).
 9. Every piece that comes from a sheet is laid out exactly once, or its part is listed with a reason.
 10. Moving lines never changes a layout, and a plan without sheets has nothing about them in its report.
+11. Every part on the cut list is in exactly one row, with its full count, so grouping never adds or
+    loses a piece. Without `--group`, no parts share a row.
 
 ## Other rules
 - A part is held back if any of its sizes rests on a statement that's in a conflict. The other parts
@@ -27,6 +31,10 @@ None.
   sizes are known, whatever else is free.
 - A length that's halfway between two marks is rounded away from zero. Thicknesses are rounded like
   any other length.
+- A size in a shared row has a footnote for each different exact length that was rounded to it, as in
+  `11/16in [1] [2]`, so that rule 2 holds for every part. Footnotes are numbered as they first appear,
+  so `--group` can change their numbers. A size that's printed exactly because it would read as 0
+  matches only that same exact size.
 - On an inch tape, an exact value that comes from metric lengths is written in mm, as in `18mm`.
 - Where there's a choice of which lengths to call free, it's those that are declared first, with the
   top level ahead of assemblies. Moving a declaration can change that, but moving an equation can't.
