@@ -7,12 +7,27 @@ pub type Rounding { pub readonly tape: Tape, footnotes: Map<Fraction, Int> = Map
 
 pub fn Rounding.new(take tape: Tape) -> Rounding { Rounding { tape } }
 
-pub fn Rounding.show(edit self, length: Fraction) -> Text {
-  reading = @tape.reading(length)
-  if reading == length { return @tape.exact_text(length) }
+pub fn Rounding.show(edit self, length: Fraction) -> Text { @show_alike([length]) }
 
-  next = @footnotes.size + 1
-  "{@tape.text(reading)} [{@footnotes.get_or_insert(length, next)}]"
+// Writes the one reading that some lengths share, with the footnote of each that's rounded to it.
+pub fn Rounding.show_alike(edit self, lengths: [Fraction]) -> Text {
+  require not lengths.is_empty()
+
+  reading = @tape.reading(lengths[0])
+  var numbers = List<Int>()
+  for length in lengths {
+    if length == reading { continue }
+    next = @footnotes.size + 1
+    numbers.push(@footnotes.get_or_insert(length, next))
+  }
+
+  if numbers.is_empty() { return @tape.exact_text(reading) }
+
+  numbers.sort()
+  numbers.dedup()
+  var text = @tape.text(reading)
+  for number in numbers { text.add(" [{number}]") }
+  text
 }
 
 // Returns a table's rows, for the lengths that have been shown so far.

@@ -35,6 +35,18 @@ test "a veneer is shown exactly, and not as 0" {
   expect rounding.footnote_rows().is_empty()
 }
 
+test "lengths that read alike are shown once, with a footnote for each that's rounded" {
+  var rounding = Rounding(Tape.millimeters())
+  (under, exact, over) = (Fraction.of(176, 10), Fraction.of(18), Fraction.of(184, 10))
+  expect rounding.show_alike([exact, exact]) == "18mm"
+  expect rounding.show_alike([exact, over]) == "18mm [1]"
+  expect rounding.show_alike([under, over, exact, under]) == "18mm [1] [2]"
+  expect rounding.footnote_rows() == [
+    ["[1]", "18mm", "from exactly 18.4mm", "down by about 0.40mm"],
+    ["[2]", "18mm", "from exactly 17.6mm", "up by about 0.40mm"],
+  ]
+}
+
 type Tenths = Int where 5 <= it <= 10_000
 
 test "every rounding is shown" (tenths: Tenths) {
