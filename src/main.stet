@@ -1,4 +1,4 @@
-// cutlist [--steps] [FILE]
+// cutlist [--steps] [--group] [FILE]
 //
 // Reads a plan from the named file, or from standard input, and prints the report on it.
 import cli
@@ -22,6 +22,7 @@ const max_seconds = 60
 data Options {
   file: cli.FileOrDash?,
   steps: Bool,  // also show what each statement settled when it was met
+  group: Bool,  // put parts on one row if their sizes on the tape, and any sheet, are the same
 }
 
 Options is cli.Cli { file as "FILE" }
@@ -39,7 +40,8 @@ fn report_for(options: Options) -> Report {
   tasks.isolated(limits: limits, () => {
     bytes = io.reader_or_stdin(options.file?.path()).read_all()
     text = bytes.utf8() else fail NotUtf8 {}
-    cores.compute(() => report_on(text, options.steps)) else panic("nothing cancels this")
+    cores.compute(() => report_on(text, options.steps, options.group))
+      else panic("nothing cancels this")
   })
 }
 

@@ -17,6 +17,20 @@ test "a plan is read from a file or from standard input" with scenarios {
   })
 }
 
+test "--group works with --steps in either order, and the help describes it" with scenarios {
+  with_tool(() => {
+    write_file("pair.plan", "part a: 3mm by 2mm by 1mm\npart b: 3mm by 2mm by 1mm\nlet free")
+    both = run_command("--group --steps pair.plan")
+    expect both.exit_code == 1 and both.stdout.starts_with("Steps\n")
+    expect both.stdout.contains("2  1 of a, 1 of b  3mm")
+    expect run_command("--steps --group pair.plan") == both
+    expect run_command("--group pair.plan")
+      == CommandResult { exit_code: 1, stdout: both.stdout.cut_text("\n\n").1 else "" }
+    expect not run_command("pair.plan").stdout.contains("1 of a")
+    expect run_command("--help").stdout.contains("--group  put parts on one row")
+  })
+}
+
 test "an unfinished plan exits with 1" with scenarios {
   with_tool(() => {
     expect run_command("", input: "let a").exit_code == 1

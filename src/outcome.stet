@@ -13,7 +13,7 @@ import ./solver {
 }
 import ./syntax { Plan, axes }
 
-// A row of the cut list.
+// A part that's on the cut list.
 pub data Cut { part: Part, blank: Blank }
 
 pub type Outcome {

@@ -2,8 +2,9 @@
 import unicode
 import ./formula { Formula }
 import ./fraction { Fraction }
+import ./grouping { grouped, quantity }
 import ./layout { Layout, lay_out }
-import ./outcome { Outcome, sizes_of, work_out }
+import ./outcome { Cut, Outcome, sizes_of, work_out }
 import ./packing { Strip }
 import ./parser { parse }
 import ./rounding { Rounding }
@@ -14,14 +15,14 @@ pub data Report { text: Text, is_finished: Bool }
 
 type Writer { plan: Plan, outcome: Outcome, layout: Layout, rounding: Rounding }
 
-pub fn report_on(text: Str, show_steps: Bool = false) -> Report {
+pub fn report_on(text: Str, show_steps: Bool = false, group_parts: Bool = false) -> Report {
   plan = parse(text)
   outcome = work_out(plan)
   layout = lay_out(outcome.design, outcome.findings, plan.tape)
   var writer = Writer { rounding: Rounding(plan.tape), outcome, layout, plan }
   sections = [
     if show_steps { writer.steps() } else { "" },
-    writer.cut_list(),
+    writer.cut_list(group_parts),
     writer.sheets_to_buy(),
     writer.left_off(),
     writer.lengths(),
@@ -70,16 +71,32 @@ fn last_source(solution: Solution, first_variable: Size, count: Size) -> Size {
   answers.flat_map(answer => answer.sources).max() else panic("a known length has a source")
 }
 
-fn Writer.cut_list(edit self) -> Text {
+fn Writer.cut_list(edit self, group_parts: Bool) -> Text {
   var rows: List<List<Text>> = [["Qty", "Part", "Length", "Width", "Thickness"]]
-  for cut in @outcome.cuts {
-    var row: List<Text> = ["{cut.part.count}", cut.part.name]
-    for size in cut.blank.sizes { row.push(@rounding.show(size)) }
-    rows.push(row)
+  if group_parts {
+    for cuts in grouped(@outcome.cuts, @plan.tape) { rows.push(cut_row(cuts, edit @rounding)) }
+  } else {
+    for cuts in @outcome.cuts.chunks(1) { rows.push(cut_row(cuts, edit @rounding)) }
   }
 
   if rows.size == 1 { return section("Cut list", [["nothing to cut yet"]]) }
   section("Cut list", rows, [:right])
+}
+
+// Returns the cells for one part, or for several that are cut alike.
+fn cut_row(cuts: [Cut], edit rounding: Rounding) -> List<Text> {
+  names = if cuts is [only] {
+    only.part.name
+  } else {
+    cuts.map(cut => "{cut.part.count} of {cut.part.name}").join(", ")
+  }
+
+  var row: List<Text> = ["{quantity(cuts)}", names]
+  for axis in 0..axes.size {
+    row.push(rounding.show_alike(cuts.map(cut => cut.blank.sizes[axis])))
+  }
+
+  row
 }
 
 // Has a section for each kind of sheet that has pieces laid out.
