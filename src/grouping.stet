@@ -12,12 +12,47 @@ fn setup_for(cut: Cut, tape: Tape) -> Setup {
   Setup { readings: cut.blank.sizes.map(size => tape.reading(size)), sheet: cut.part.sheet }
 }
 
+// Whether two parts read the same on the tape, axis by axis, and come from the same sheet or none.
+pub spec fn are_alike(a: Cut, b: Cut, tape: Tape) -> Bool {
+  a.part.sheet == b.part.sheet
+    and a.blank.sizes.map(size => tape.reading(size))
+      == b.blank.sizes.map(size => tape.reading(size))
+}
+
 // Returns the parts in each row. A row stands where its first part would, and keeps their order.
 pub fn grouped(cuts: [Cut], tape: Tape) -> List<List<Cut>> {
-  cuts.group_by(cut => setup_for(cut, tape)).values()
+  // No part is lost or repeated, and no row is empty.
+  claim every cut: Cut {
+    result.sum(row => row.count(each => each == cut)) == cuts.count(each => each == cut)
+  }
+
+  claim every row in result { not row.is_empty() }
+
+  // Parts share a row just when they're alike.
+  claim every i, row in result {
+    every j, other in result {
+      every a in row {
+        every b in other { are_alike(a, b, tape) == (i == j) }
+      }
+    }
+  }
+
+  groups = cuts.group_by(cut => setup_for(cut, tape))
+
+  // Each row's key describes all of its parts, and no two rows have the same key.
+  prove every setup, row in groups {
+    every cut in row {
+      setup.sheet == cut.part.sheet
+        and setup.readings == cut.blank.sizes.map(size => tape.reading(size))
+    }
+  }
+
+  groups.values()
 }
 
 pub fn quantity(row: [Cut]) -> Integer {
+  claim result.value() == row.sum(cut => cut.part.count.value())
+
   var total = Integer.from_int(0)
   for cut in row { total = total.add(cut.part.count) }
   total
