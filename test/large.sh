@@ -89,6 +89,17 @@ awk 'BEGIN {
 "$PROGRAM" --steps most.plan > out
 grep -Eq '^ +1 +box200000\.front +200000mm +100mm +18mm$' out
 
+# And to group them, whether none of their parts match or they all do.
+"$PROGRAM" --group most.plan > out
+test "$(grep -Ec '^ +1 +box[0-9]+\.front ' out)" = 200000
+
+awk 'BEGIN {
+  print "assembly box(opening) {\npart front: opening by 100mm by 18mm\n}"
+  for (i = 1; i <= 200000; i++) printf "use box%d: box(500mm + %dmm / 1000000)\n", i, i
+}' > alike.plan
+"$PROGRAM" --group alike.plan > out
+grep -Eq '^ +200000 +1 of box1\.front, .*, 1 of box200000\.front +500mm \[1\] .* \[200000\] +100mm +18mm$' out
+
 # And the stack has room for the deepest nesting of each kind.
 awk 'BEGIN {
   print "assembly a1 {\npart peg: n0 * 1mm by 2mm by 3mm\n}"
