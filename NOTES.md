@@ -70,4 +70,5 @@
   count. A plan with more is refused, at the line of the part that takes it over.
 - A plan is also refused once it needs more than 2 GiB of memory or 60 seconds of computing. Waiting for
   input doesn't count. Near these limits, the machine and the order of the lines can decide. No option
-  changes any of the limits, and the runtime's trace may come ahead of the message.
+  changes any of the limits, and the runtime's trace may come ahead of the message. The report
+  counts toward them, so `--group` can take a plan over, if one very long row pads thousands of others.

@@ -8,8 +8,9 @@ cut them up, which lengths are still free, and which statements conflict.
     tmp/cutlist examples/cabinet.plan
 
 With no file, it reads standard input. `--steps` also shows what each statement settled when it was
-met. It exits with 0 if the plan is finished, 1 if anything is free, refused, in conflict or left
-off its sheet, 2 if the plan can't be read or is too large, and 3 if the output couldn't be written.
+met, and `--group` puts parts of the same size on one row. It exits with 0 if the plan is finished, 1
+if anything is free, refused, in conflict or left off its sheet, 2 if the plan can't be read or is too
+large, and 3 if the output couldn't be written.
 
 ## A plan
 
@@ -108,11 +109,30 @@ A `from` part that isn't laid out is listed under "Not on a sheet", and its shee
 
 `sheet`, `kerf` and `from` can also be used as names.
 
+## Parts of the same size
+
+With `--group`, parts on the cut list share a row if their lengths, their widths and their thicknesses
+read the same on the tape, and they come `from` the same sheet or none of them has a `from`. Because of
+the grain, length and width are never swapped to make a match.
+
+    Cut list
+      Qty  Part                      Length  Width  Thickness
+        6  2 of left.side, 4 of end  30in    12in   3/4in
+        1  top                       24in    12in   3/4in
+
+Qty is the total. The parts keep their order, and the row stands where its first part would have. A part
+that matches no other keeps its plain name. The other sections still name each part by itself, and
+`--group` can be given with `--steps`, in either order.
+
+Sizes can read the same without being equal. The row then has a footnote for each one that was rounded,
+as in `11/16in [1] [2]`. To see which part has which exact size, leave out `--group`.
+
 ## What's proved, and what isn't
 
-The proofs start from the equations that a plan's text was turned into, and stop at the exact sizes
-and the strips that the report is written from. They cover every run that prints a report. The main
-claims are on `work_out`, in src/outcome.stet, and on `lay_out`, in src/layout.stet.
+The proofs start from the equations that a plan's text was turned into, and stop at the exact sizes,
+the groups and the strips that the report is written from. They cover every run that prints a report.
+The main claims are on `work_out`, in src/outcome.stet, on `lay_out`, in src/layout.stet, and on
+`grouped`, in src/grouping.stet.
 
 - Adding, subtracting, multiplying and dividing fractions is exact, at any size. That a common
   factor really divides both numbers is checked each time a fraction is reduced.
@@ -136,6 +156,9 @@ claims are on `work_out`, in src/outcome.stet, and on `lay_out`, in src/layout.s
   sheet's own size. That it takes up no more width than its strip is checked as each piece is placed.
 - Every piece of a `from` part is laid out exactly once, on its own kind of sheet and at the cut list's
   sizes, unless the part is listed. A part is listed only if one of the reasons applies.
+- With `--group`, each part on the cut list is in exactly one row, with its full count, and a row's
+  total is the sum of its parts' counts. Two parts share a row just when their sizes read the same on
+  the tape, each in its own direction, and they have the same sheet or none.
 
 These are only tested:
 
@@ -149,7 +172,11 @@ These are only tested:
   layout. That a piece takes up no more room than it needs, which reason is given, and that the printed
   Rip is wide enough for its strip's pieces. Generated plans with sheets are compared with a separate
   model, and shuffled, and their reports are followed to the exact sizes and to the tape.
-- That fractions are kept in lowest terms, which telling a whole count or an exact reading relies on.
+- The order of shared rows and of the parts in them, how they're printed, that they have each part's
+  footnotes, and that `--group` changes nothing else but the footnotes' numbers. Generated plans are
+  compared with a separate model, and with their own plain reports.
+- That fractions are kept in lowest terms, which telling a whole count, an exact reading or two
+  readings that match relies on.
 - That a conflict names no spare statement, that no more is put in dispute than has to be, and how
   far off a conflict is. These are compared with a separate model, on generated equations.
 - The exit code, and writing the report, including `--steps`, which statements a conflict quotes, and
@@ -163,3 +190,5 @@ and no report. The last line on standard error says which, after a trace from th
 of an assembly take about a second. A chain of lengths that each rest on the last takes memory by its
 square, about 200 MB for 2,000. With a part on each link, a chain or a ring of arguments also takes
 time by its cube, about 3 seconds for 1,000. Laying out 10,000 pieces takes about half a second.
+Every row of the cut list is padded to the longest, so with `--group`, 5,000 parts on one row beside
+5,000 other rows make a report of about 470 MB, and 10,000 of each go over the limit on memory.
