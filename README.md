@@ -129,61 +129,66 @@ as in `11/16in [1] [2]`. To see which part has which exact size, leave out `--gr
 
 ## What's proved, and what isn't
 
-The proofs start from the equations that a plan's text was turned into, and stop at the exact sizes,
-the groups and the strips that the report is written from. They cover every run that prints a report.
-The main claims are on `work_out`, in src/outcome.stet, on `lay_out`, in src/layout.stet, and on
-`grouped`, in src/grouping.stet.
+The proofs cover the working out, on every run that prints a report. **Reading your plan and printing
+the report are only tested.** So the rules below are proved of the equations, parts and tape that were
+read, and of the sizes, rows and strips that the report is written from.
 
-- Adding, subtracting, multiplying and dividing fractions is exact, at any size. That a common
-  factor really divides both numbers is checked each time a fraction is reduced.
-- Each size on the cut list is above zero, and is the value of that part's own `length`, `width` or
-  `thickness`. No two unknowns have the same full name.
+These are proved:
+
+- Adding, subtracting, multiplying and dividing fractions is exact, at any size. That reducing a
+  fraction keeps its value is checked each time.
+- Each size on the cut list is above zero, and is that part's own length, width or thickness. No two
+  unknowns have the same full name.
 - Nothing is guessed. Each of those sizes, and every other value or formula, follows from the
   equations that aren't in dispute.
-- Those equations have no part in any conflict: whichever others can be true together can also be
-  true along with all of them. So no equations that agree with each other rule out a size on the cut
-  list.
-- A conflict is found just when the equations can't all be true, and the ones that it names really
-  can't.
-- A length is left free only if it could change and upset no equation, and is in dispute only if the
-  plan has a conflict. Every part whose sizes are known and above zero is on the cut list.
-- Reordering equations that agree doesn't change which lengths the solver settles, or their values,
-  and it calls none of them a conflict.
+- No size on the cut list rests on an equation that's in a conflict, and no set of your equations that
+  agree with each other rules it out.
+- A conflict is found if the equations can't all be true, and only then. The equations in each
+  conflict really can't be true together.
+- A length is left free only if the equations don't settle it. Every part whose sizes are known and
+  above zero is on the cut list.
+- Nothing is in dispute unless the plan has a conflict. That a conflict holds back no more lengths and
+  parts than it has to is only tested.
+- Reordering equations that agree doesn't change which lengths are settled, or their values, and
+  makes no conflict. Moving other lines, such as a `let`, a `part` or a `use`, is only tested.
 - A reading on the tape is at the nearest mark, and a tie goes away from zero. A length that's less
   than half a step from zero is left as it is, so none reads as zero or changes its sign.
 - The pieces in a strip fit along the sheet, and the strips on a sheet fit across it, with a kerf
   between neighbors. Each piece has room for its exact size, and for its reading on the tape up to the
-  sheet's own size. That it takes up no more width than its strip is checked as each piece is placed.
+  sheet's own size. That it's no wider than its strip is checked as each piece is placed.
 - Every piece of a `from` part is laid out exactly once, on its own kind of sheet and at the cut list's
-  sizes, unless the part is listed. A part is listed only if one of the reasons applies.
+  sizes, unless the part is listed under "Not on a sheet". It's listed only if one of the reasons applies.
 - With `--group`, each part on the cut list is in exactly one row, with its full count, and a row's
-  total is the sum of its parts' counts. Two parts share a row just when their sizes read the same on
-  the tape, each in its own direction, and they have the same sheet or none.
+  total is the sum of its parts' counts.
+- Parts share a row only if their lengths, widths and thicknesses read the same on the tape, and they
+  have the same sheet or none. All such parts do share one, as long as fractions are kept in lowest
+  terms, which is only tested.
 
-These are only tested:
+The main claims are on `work_out` in src/outcome.stet, `lay_out` in src/layout.stet, and `grouped` in
+src/grouping.stet.
 
-- Turning a plan's text into equations and parts: units, arithmetic, counts, which equations form a
-  chain, which arguments are in a ring, and which unknown a name means inside an assembly. So it's
-  only tested that `6ft-2in` is refused, that one use's unknowns never leak into another's, and that
-  moving a plan's lines just reorders its equations. Generated plans with nested assemblies and with
-  rings are compared with separate models, and shuffled.
-- Which sheet a `from` means, and which unknowns are that sheet's. The order that pieces are placed in,
-  which strip and sheet each gets, and so how many sheets to buy and that moving lines changes no
-  layout. That a piece takes up no more room than it needs, which reason is given, and that the printed
-  Rip is wide enough for its strip's pieces. Generated plans with sheets are compared with a separate
-  model, and shuffled, and their reports are followed to the exact sizes and to the tape.
-- The order of shared rows and of the parts in them, how they're printed, that they have each part's
-  footnotes, and that `--group` changes nothing else but the footnotes' numbers. Generated plans are
-  compared with a separate model, and with their own plain reports.
-- That fractions are kept in lowest terms, which telling a whole count, an exact reading or two
-  readings that match relies on.
-- That a conflict names no spare statement, that no more is put in dispute than has to be, and how
-  far off a conflict is. These are compared with a separate model, on generated equations.
-- The exit code, and writing the report, including `--steps`, which statements a conflict quotes, and
-  that every rounding has a footnote. On generated plans and tapes, the printed lengths, footnotes and
-  formulas are read back and compared with the model.
-- That a damaged copy of the example doesn't crash or hang the program, and that a plan over one of
-  the limits in NOTES.md is refused. The test of the time limit is in slow/, and is run by hand.
+These are only tested, mostly by comparing generated plans with a separate model:
+
+- **Reading a plan.** That's its units, arithmetic, counts and tape, its chains such as `a = b = c`, its
+  rings of arguments, and what each name means, including the sheet after `from`. So it's only tested
+  that `6ft-2in` is refused, and that one use's unknowns never leak into another's.
+- **Printing the report,** including `--steps`, and the exit code. So it's only tested that every
+  rounding has a footnote, even in a shared row, and that a strip's printed Rip is wide enough for its
+  pieces.
+- **Which layout you get.** That's the strip and the sheet that each piece goes on, and so how many
+  sheets to buy, and that moving lines doesn't change them. It's also that a piece takes up no more room
+  than it needs, and which reason is given for a part that's left off.
+- **The order of shared rows** and of the parts in them, and that `--group` changes nothing in the other
+  sections but the footnotes' numbers.
+- **What's said of a conflict:** which statements it quotes, that it needs all of them, and how far off
+  it is.
+- **That fractions are kept in lowest terms.** Telling that a count is whole, or that a length is
+  exactly on a mark, relies on this too.
+- **Damaged and oversized plans.** A damaged copy of the example doesn't crash or hang the program, and
+  a plan over one of the limits in NOTES.md is refused. The test of the time limit is in slow/, and is
+  run by hand.
+
+## Very large plans
 
 A plan that needs more than 2 GiB of memory or 60 seconds of computing is stopped, with exit code 2
 and no report. The last line on standard error says which, after a trace from the runtime. 20,000 uses
