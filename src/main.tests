@@ -69,6 +69,22 @@ test "feet and inches that are joined by a hyphen are refused" with scenarios {
   })
 }
 
+test "a whole number and a fraction that are joined by a hyphen are refused" with scenarios {
+  with_tool(() => {
+    door = "number ratio = 1-1/2\npart door: ratio * 10in by 10in by 3/4in\n"
+    expect run_command("", input: door) == refusal(
+      "line 1: `1-1/2` could mean two things. For a mixed number write `1 1/2`, "
+        + "and to subtract write `1 - 1/2`"
+    )
+
+    half = "let w = 20in, ply = 3/4in\nlet half = w/2-1/2*ply\n"
+    expect run_command("", input: half) == refusal(
+      "line 2: `2-1/2` could mean two things. For a mixed number write `2 1/2`, "
+        + "and to subtract write `2 - 1/2`"
+    )
+  })
+}
+
 test "a part that's not on its sheet exits with 1, and a mistake with sheets with 2"
     with scenarios {
   with_tool(() => {

@@ -358,6 +358,31 @@ test "a hyphen subtracts, unless it joins feet to inches" {
     == ["a 74in", "b 70in", "c 70in", "d 48in", "e 12in", "f 28in", "g 62in"]
 }
 
+test "a fraction is subtracted if it has a unit, or if the hyphen has a space beside it" {
+  plan = """
+    let w = 20in  # about 1-1/2 hands
+    number a = 1 1/2
+    number b = 1 - 1/2
+    number c = 1 -1/4
+    number d = 3-1
+    part p: d of a * w by b * w by c * 1in
+    part q: w/2-1/2in by 4in by 3/4in
+    """
+  expect report_on(plan) == Report {
+    is_finished: true,
+    text: """
+      Cut list
+        Qty  Part  Length   Width  Thickness
+          2  p     30in     10in   3/4in
+          1  q     9 1/2in  4in    3/4in
+
+      Lengths
+        w  20in
+
+      """,
+  }
+}
+
 const box = """
   assembly box(opening) \{
     part shelf: opening by 300mm by 18mm
