@@ -297,6 +297,68 @@ test "a hyphen subtracts if something other than an amount is beside it" {
   expect complaint("let left, x6ft, inner\nleft-2in = x6ft-2in = 6ft-inner") == "none"
 }
 
+// A fraction isn't a Spelling, since `7mm / 1/4` divides twice.
+const fractions: List<(Text, Int)> = [("1/4", 25), ("03/20", 15), ("11/10", 110)]
+
+test "a hyphen between any two numbers subtracts, unless it may join the parts of a mixed number" (
+  first: Numeral,
+) {
+  seconds = fractions
+    + Spelling.all.filter(each => each != :grouped).map(each => ("{each.written}", each.hundredths))
+  is_whole = first is :whole | :padded | :zero
+
+  // What's ahead of the first number multiplies it, and then adds some hundredths.
+  for (ahead, times, added) in [("", 1, 0), ("-", -1, 0), ("2*", 2, 0), ("9-", -1, 900)] {
+    for (second, hundredths) in seconds {
+      for hyphen in ["-", " -", "- ", " - ", "\t-", "-\t"] {
+        text = "let a = ({ahead}{first.written}{hyphen}{second}) * 1mm"
+        if is_whole and hyphen == "-" and fractions.has((second, hundredths)) {
+          expect complaint(text).starts_with("1: `{first.written}-{second}` could mean two things")
+        } else {
+          expect differences(text)
+            == equals_a(Fraction.of(added + times * first.hundredths - hundredths, 100))
+        }
+      }
+    }
+  }
+}
+
+test "a whole number that's joined to a fraction is refused wherever it's written" {
+  line = each(
+    "number n = $",
+    "let b = 1mm, c = $ * a",
+    "$ * a = a",
+    "a = 1mm = a/$*a",
+    "a = 3/$/5 * a",
+    "part p: $ of ? by ? by ?",
+    "part p: ? by a * $ by ?",
+    "part p: ? by a * $ from oak",
+    "use u: $ of box",
+    "use u: box($, 1mm)",
+  ).replace("$", "12-3/16")
+  for plan in ["let a\n{line}", "assembly unused \{\n{line}\n}"] {
+    expect complaint(plan).starts_with("2: `12-3/16` could mean two things")
+  }
+
+  expect complaint("let a # {line}") == "none"
+}
+
+test "a hyphen subtracts if what's beside it only looks like a whole number or a fraction" {
+  written = each(
+    "w/2-1/2in",
+    "w/2-1/2 in",
+    "w/2-1/2\"",
+    "(w/2)-1/2*1in",
+    "w/2-(1/2)*1in",
+    "w/2-1/2.0*1in",
+    "w/2-1 / 2*1in",
+    "(x10-1/2) * 1in",
+  )
+  rest = "\nlet w\nnumber x10 = 10"
+  expect differences("let a = {written}{rest}")
+    == differences("let a = {if written.has('w') { "w / 2" } else { "10in" }} - 0.5in{rest}")
+}
+
 const birch = "sheet birch: 96in by 48in by 18mm, kerf 1/8in"
 
 test "a sheet declares its four lengths, just as a `let` line would" {
