@@ -50,6 +50,8 @@
   numbers and arguments, the message names one of the numbers.
 - A plain `0` will do as a whole side of an equation. Every other length needs its unit.
 - `1-1/2in` is refused, since it reads as 1 minus half an inch. It's written `1 1/2in`.
+- The whole number in a refused `1-1/2` is any that's written with digits alone, even a divisor, so
+  `3/4-1/2` is refused too. After a decimal or a mixed number, as in `1 1/2-1/4`, a hyphen subtracts.
 - A line, and so a comment, ends at any of Unicode's line endings: LF, CR LF, CR, a form feed and so on.
 - A length that isn't a part's size may be zero or negative.
 - A length that's passed to an assembly, such as `top.opening`, is listed while it's free, but isn't

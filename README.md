@@ -63,7 +63,11 @@ added, subtracted, and multiplied or divided by numbers, with parentheses as usu
 
 Feet can't be joined to inches by a hyphen with no space on either side, as in `6ft-2in` or
 `5 ft-6 1/2"`. That could be a sum or a subtraction, so the plan is refused. Write `(6ft + 2in)` or
-`6ft - 2in`. Every other hyphen subtracts, as in `6ft -2in`, `6ft-2ft`, `24in-1ft` and `6ft-254mm`.
+`6ft - 2in`. Nor can a whole number be joined in that way to a fraction that has no unit, as in `1-1/2`
+or even `w/2-1/2*ply`. Write `1 1/2` or `1 - 1/2`.
+
+Every other hyphen subtracts, as in `6ft -2in`, `6ft-2ft`, `24in-1ft` and `6ft-254mm`. **So a space or a
+unit gets past that check:** `1 -1/2` is a half, and `w/2-1/2in` is half an inch less than `w/2`.
 
 Arguments may rest on each other, as in `use l: box(900mm - r.opening)` with `use r: box(l.opening)`,
 which makes both openings 450mm. An argument that rests on itself, directly or through a ring of
@@ -171,7 +175,7 @@ These are only tested, mostly by comparing generated plans with a separate model
 
 - **Reading a plan.** That's its units, arithmetic, counts and tape, its chains such as `a = b = c`, its
   rings of arguments, and what each name means, including the sheet after `from`. So it's only tested
-  that `6ft-2in` is refused, and that one use's unknowns never leak into another's.
+  that `6ft-2in` and `1-1/2` are refused, and that one use's unknowns never leak into another's.
 - **Printing the report,** including `--steps`, and the exit code. So it's only tested that every
   rounding has a footnote, even in a shared row, and that a strip's printed Rip is wide enough for its
   pieces.

@@ -123,26 +123,50 @@ pub fn LineReader.amount(edit self) -> Amount? {
   _ = @input.skip_to_token()
   start = @input.offset()
   amount = try @lone_amount()
+  written = @input.text_since(start)
   if amount.unit == :foot and @joined_inches() is some(inches) {
     // The sum needs its parentheses after a `-`, or beside a `*`.
-    feet = @input.text_since(start)
-    fail @mistake(
-      "`{feet}-{inches}` could mean two things. For feet and inches write `({feet} + {inches})`, "
-        + "and to subtract write `{feet} - {inches}`"
-    )
+    fail @ambiguous(written, inches, "feet and inches", "({written} + {inches})")
+  }
+
+  if written.bytes.all(byte => byte.is_digit()) and @joined_fraction() is some(fraction) {
+    fail @ambiguous(written, fraction, "a mixed number", "{written} {fraction}")
   }
 
   amount
+}
+
+// Refuses two amounts that are joined by a hyphen. `sum` is how to write the other `meaning`.
+fn LineReader.ambiguous(self, left: Str, right: Str, meaning: Str, sum: Str) -> Mistake {
+  @mistake(
+    "`{left}-{right}` could mean two things. For {meaning} write `{sum}`, "
+      + "and to subtract write `{left} - {right}`"
+  )
+}
+
+// Consumes a hyphen that's right here, unless a space follows it.
+fn LineReader.eat_joining_hyphen(edit self) -> Bool {
+  not @input.rest.starts_with("- ") and @input.eat("-")
 }
 
 // If a hyphen and an amount in inches come next, with no space around the hyphen, returns that
 // amount as it's written. Builders write 6ft-2in for 74in.
 fn LineReader.joined_inches(self) -> Text? {
   var ahead = self
-  if not ahead.input.eat("-") or ahead.input.rest.starts_with(" ") { return none }
+  if not ahead.eat_joining_hyphen() { return none }
 
   start = ahead.input.offset()
   if (try ahead.lone_amount()).unit != :inch { return none }
+  ahead.input.text_since(start)
+}
+
+// The same, for a fraction that has no unit. Builders write 1-1/2 for 1.5.
+fn LineReader.joined_fraction(self) -> Text? {
+  var ahead = self
+  if not ahead.eat_joining_hyphen() { return none }
+
+  start = ahead.input.offset()
+  if ahead.fraction() is none or ahead.unit() is not none { return none }
   ahead.input.text_since(start)
 }
 
