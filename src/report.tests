@@ -149,6 +149,69 @@ test "a length that isn't a part's may be zero or negative" {
   expect report_on("let overhang = -3mm, reveal = 0").is_finished
 }
 
+test "shelves that can't fit are cut, but their gap is listed as below zero" {
+  plan = """
+    let height = 6in, gap
+    part shelf: 9 of 20in by 10in by 3/4in
+    10 * gap + 9 * shelf.thickness = height
+    """
+  expect report_on(plan) == Report {
+    is_finished: false,
+    text: """
+      Cut list
+        Qty  Part   Length  Width  Thickness
+          9  shelf  20in    10in   3/4in
+
+      Lengths
+        height  6in
+        gap     -1/16in [1]
+
+      Rounded to the nearest 1/16in
+        [1]  -1/16in  from exactly -3/40in  up by about 0.013in
+
+      Below zero
+        gap  comes to -3/40in
+
+      """,
+  }
+}
+
+test "lengths below zero keep their order, and come ahead of the parts that are held back" {
+  plan = """
+    assembly pair(opening) \{
+      let reveal
+      part door: 2 of 700mm by 300mm by 18mm
+      2 * door.width + 3 * reveal = opening
+    }
+    use tight: pair(597mm)
+    use flush: pair(600mm)
+    let offset = -2mm
+    part filler: 700mm by tight.reveal by 18mm
+    """
+  expect report_on(plan) == Report {
+    is_finished: false,
+    text: """
+      Cut list
+        Qty  Part        Length  Width  Thickness
+          2  tight.door  700mm   300mm  18mm
+          2  flush.door  700mm   300mm  18mm
+
+      Lengths
+        offset        -2mm
+        tight.reveal  -1mm
+        flush.reveal  0mm
+
+      Below zero
+        offset        comes to -2mm
+        tight.reveal  comes to -1mm
+
+      Not on the cut list
+        filler  refused  width comes to -1mm
+
+      """,
+  }
+}
+
 test "a conflict holds back only the parts that rest on it" {
   plan = "part a: 1mm by 2mm by 3mm\npart b: 4mm by a.width by 6mm\na.length = 9mm"
   expect rows_of(plan, "Cut list")[1..] == ["1 b 4mm 2mm 6mm"]
