@@ -148,8 +148,8 @@ test "the sheets, strips and reasons are the model's" (seed: u64) {
     drawn.parts.filter_map(part => drawn.reason(part).map(why => [part.name, why].map(x => x)))
   expect table_of(report.text, "Not on a sheet") == reasons
 
-  is_settled = drawn.sheets.all(each => not [each.length, each.width, each.kerf].has(none))
-  expect report.is_finished == (reasons.is_empty() and is_settled)
+  sizes = drawn.sheets.flat_map(each => [each.length, each.width, each.kerf])
+  expect report.is_finished == (reasons.is_empty() and sizes.all(size => is_at_least(size, 0)))
 
   for kind, sheet in drawn.sheets {
     strips = drawn.strips(kind)

@@ -167,6 +167,11 @@ pub fn sizes_of(part: Part, findings: Findings) -> [Status] {
 
 // A plan is finished if everything in it is known, and nothing is wrong.
 pub fn Outcome.is_finished(self) -> Bool {
+  // No plan is called finished while one of the lengths that the report lists is below zero.
+  claim every variable in 1..=@design.length_count {
+    if @findings.statuses.get(variable) is some(:known(length)) and length.top() < 0 { not result }
+  }
+
   @findings.conflicts.is_empty()
     and @findings.statuses.all(status => status is :known(_))
     and @cuts.size == @design.parts.size

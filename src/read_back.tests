@@ -114,7 +114,26 @@ test "a part is cut just when its sizes are settled and above zero, and to those
       expect held.any(row => row[0] == name) == not is_cut
     }
 
-    expect case.is_finished == (cuts.size == parts.size and can_all_hold(case.rows))
+    is_sound = can_all_hold(case.rows) and negative_lengths(case.report).is_empty()
+    expect case.is_finished == (cuts.size == parts.size and is_sound)
+  }
+}
+
+// Returns each name under "Lengths" whose exact length is below zero, with that length.
+fn negative_lengths(report: Str) -> List<(Text, Fraction)> {
+  known = table_of(report, "Lengths").filter(row => row[1] != "in dispute")
+  known.map(row => (row[0], exact_length(report, row[1]))).filter(each => each.1.sign() < 0)
+}
+
+test "just the lengths that are below zero are listed again, exactly and in order" (
+  samples: FewSamples,
+  scale: Scale,
+) {
+  for case in cases_of(samples, scale) {
+    listed = table_of(case.report, "Below zero")
+    expect listed.map(row => (row[0], read_length(row[1].trim_prefix("comes to "))))
+      == negative_lengths(case.report)
+    expect listed.is_empty() or not case.is_finished
   }
 }
 
