@@ -21,6 +21,7 @@
 10. Moving lines never changes a layout, and a plan without sheets has nothing about them in its report.
 11. Every part on the cut list is in exactly one row, with its full count, so grouping never adds or
     loses a piece. Without `--group`, no parts share a row.
+12. A plan with a listed length below zero is never called finished.
 
 ## Other rules
 - A part is held back if any of its sizes rests on a statement that's in a conflict. The other parts
@@ -53,9 +54,8 @@
 - The whole number in a refused `1-1/2` is any that's written with digits alone, even a divisor, so
   `3/4-1/2` is refused too. After a decimal or a mixed number, as in `1 1/2-1/4`, a hyphen subtracts.
 - A line, and so a comment, ends at any of Unicode's line endings: LF, CR LF, CR, a form feed and so on.
-- A length that isn't a part's size may be zero or negative.
 - A length that's passed to an assembly, such as `top.opening`, is listed while it's free, but isn't
-  among the known lengths.
+  among the known lengths. So it isn't under "Below zero" either, and may be negative in a finished plan.
 - A sheet's name is taken like a part's, so nothing else at the top of the plan can have it. Inside an
   assembly, a name of its own hides a sheet as it hides any other, and `from` that name is a mistake.
 - A layout uses the exact kerf and the sheet's exact size, whatever they read on the tape.

@@ -9,8 +9,8 @@ cut them up, which lengths are still free, and which statements conflict.
 
 With no file, it reads standard input. `--steps` also shows what each statement settled when it was
 met, and `--group` puts parts of the same size on one row. It exits with 0 if the plan is finished, 1
-if anything is free, refused, in conflict or left off its sheet, 2 if the plan can't be read or is too
-large, and 3 if the output couldn't be written.
+if anything is free, refused, below zero, in conflict or left off its sheet, 2 if the plan can't be read
+or is too large, and 3 if the output couldn't be written.
 
 ## A plan
 
@@ -77,6 +77,15 @@ on itself, even by way of an argument.
 A part stays off the cut list, with the reason, if one of its sizes is free, is zero or less, or rests
 on a statement that's in a conflict. For this, each equation on a `let` line, each size on a `part`
 or `sheet` line and each argument of a `use` is a statement of its own.
+
+A length under "Lengths" that's below zero, such as the gap between shelves that can't fit, is listed
+again with its exact value, after the roundings:
+
+    Below zero
+      gap  comes to -3/40in
+
+That makes the exit code 1, but holds back no part. Zero is fine. **A length that you meant to be negative
+counts too,** so make it positive and subtract it.
 
 ## Sheets
 
@@ -151,6 +160,8 @@ These are proved:
   conflict really can't be true together.
 - A length is left free only if the equations don't settle it. Every part whose sizes are known and
   above zero is on the cut list.
+- The working out isn't counted as finished while a `let` length or a sheet's is below zero. Listing
+  those, and the exit code, are only tested.
 - Nothing is in dispute unless the plan has a conflict. That a conflict holds back no more lengths and
   parts than it has to is only tested.
 - Reordering equations that agree doesn't change which lengths are settled, or their values, and

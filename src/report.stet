@@ -27,6 +27,7 @@ pub fn report_on(text: Str, show_steps: Bool = false, group_parts: Bool = false)
     writer.left_off(),
     writer.lengths(),
     writer.footnotes(),
+    writer.below_zero(),
     writer.held_parts(),
     writer.free_lengths(),
     writer.conflicts(),
@@ -176,6 +177,12 @@ fn Writer.lengths(edit self) -> Text {
 
 fn Writer.footnotes(self) -> Text {
   section("Rounded to the nearest {@plan.tape.text(@plan.tape.step)}", @rounding.footnote_rows())
+}
+
+fn Writer.below_zero(self) -> Text {
+  section("Below zero", @outcome.below_zero().map(((variable, length)) => {
+    [@outcome.design.variables[variable], "comes to {@plan.tape.exact_text(length)}"]
+  }))
 }
 
 fn Writer.free_lengths(self) -> Text {

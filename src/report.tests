@@ -145,8 +145,20 @@ test "a part is refused even while another of its sizes is free" {
     == ["a refused length is still free, width comes to -1in"]
 }
 
-test "a length that isn't a part's may be zero or negative" {
-  expect report_on("let overhang = -3mm, reveal = 0").is_finished
+test "a length that isn't a part's may be zero, but not the least bit below" {
+  expect report_on("let reveal = 0").is_finished
+
+  length = each("-3mm", "-0.001mm")
+  plan = "let overhang = {length}, reveal = 0"
+  expect not report_on(plan).is_finished
+  expect rows_of(plan, "Below zero") == ["overhang comes to {length}"]
+}
+
+test "a sheet's length counts as below zero, but one that isn't under Lengths doesn't" {
+  expect rows_of("sheet oak: 2m by 1m by 18mm, kerf -3mm", "Below zero")
+    == ["oak.kerf comes to -3mm"]
+  expect rows_of("let a = -1mm\na = -2mm", "Below zero").is_empty()
+  expect report_on("assembly box(offset) \{\n}\nuse a: box(-1mm)").is_finished
 }
 
 test "shelves that can't fit are cut, but their gap is listed as below zero" {

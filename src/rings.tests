@@ -139,8 +139,9 @@ fn Model.check(self, plan: Str) {
       }))
   }
 
+  is_solved = can_all_hold(rows) and positions().all(at => settles(rows, row_for(at + 1)))
   expect report.is_finished
-    == (can_all_hold(rows) and positions().all(at => settles(rows, row_for(at + 1))))
+    == (is_solved and lengths.all(row => exact_length(report.text, row[1]).sign() >= 0))
 }
 
 // Returns the row that says a definition has the length that's printed in a cell.
