@@ -220,6 +220,33 @@ test "parts that differ but read the same share a row, which tells of every roun
     """
 }
 
+test "thin plywood doesn't share a row with stock that's true to its label" {
+  plan = """
+    let ply = 23/32in
+    part side: 2 of 30in by 12in by ply
+    part top: 30in by 12in by 3/4in
+    part end: 30in by 12.01in by ply
+    part lid: 30in by 12in by 19.05mm
+    """
+  expect report_on(plan, group_parts: true) == Report {
+    is_finished: true,
+    text: """
+      Cut list
+        Qty  Part                 Length  Width     Thickness
+          3  2 of side, 1 of end  30in    12in [1]  3/4in [2]
+          2  1 of top, 1 of lid   30in    12in      3/4in
+
+      Lengths
+        ply  3/4in [2]
+
+      Rounded to the nearest 1/16in
+        [1]  12in   from exactly 12 1/100in  down by about 0.010in
+        [2]  3/4in  from exactly 23/32in     up by about 0.031in
+
+      """,
+  }
+}
+
 fn grouped_rows(plan: Str) -> List<List<Text>> {
   copy table_of(report_on(plan, group_parts: true).text, "Cut list")[1..]
 }
