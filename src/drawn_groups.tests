@@ -48,7 +48,9 @@ fn Drawn.reading(self, size: Int) -> Int {
 }
 
 fn Drawn.are_alike(self, a: DrawnPart, b: DrawnPart) -> Bool {
-  a.sheet == b.sheet and [0, 1, 2].all(at => @reading(a.sizes[at]) == @reading(b.sizes[at]))
+  a.sheet == b.sheet
+    and a.sizes[2] == b.sizes[2]
+    and [0, 1].all(at => @reading(a.sizes[at]) == @reading(b.sizes[at]))
 }
 
 fn Drawn.rows(self) -> List<List<DrawnPart>> {

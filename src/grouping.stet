@@ -37,6 +37,13 @@ pub fn grouped(cuts: [Cut], tape: Tape) -> List<List<Cut>> {
     }
   }
 
+  // A saw doesn't change a board's thickness, so a row never mixes two.
+  claim every row in result {
+    every a in row {
+      every b in row { a.blank.sizes.get(2) == b.blank.sizes.get(2) }
+    }
+  }
+
   groups = cuts.group_by(cut => setup_for(cut, tape))
 
   // Each row's key describes all of its parts, and no two rows have the same key.
