@@ -22,6 +22,7 @@
 11. Every part on the cut list is in exactly one row, with its full count, so grouping never adds or
     loses a piece. Without `--group`, no parts share a row.
 12. A plan with a listed length below zero is never called finished.
+13. Parts of different thicknesses never share a row.
 
 ## Other rules
 - A part is held back if any of its sizes rests on a statement that's in a conflict. The other parts
@@ -33,7 +34,7 @@
 - A length that's halfway between two marks is rounded away from zero. Thicknesses are rounded like
   any other length.
 - A size in a shared row has a footnote for each different exact length that was rounded to it, as in
-  `11/16in [1] [2]`, so that rule 2 holds for every part. Footnotes are numbered as they first appear,
+  `12in [1] [2]`, so that rule 2 holds for every part. Footnotes are numbered as they first appear,
   so `--group` can change their numbers. A size that's printed exactly because it would read as 0
   matches only that same exact size.
 - On an inch tape, an exact value that comes from metric lengths is written in mm, as in `18mm`.

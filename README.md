@@ -124,9 +124,9 @@ A `from` part that isn't laid out is listed under "Not on a sheet", and its shee
 
 ## Parts of the same size
 
-With `--group`, parts on the cut list share a row if their lengths, their widths and their thicknesses
-read the same on the tape, and they come `from` the same sheet or none of them has a `from`. Because of
-the grain, length and width are never swapped to make a match.
+With `--group`, parts on the cut list share a row if their lengths and their widths read the same on
+the tape, their thicknesses are exactly equal, and they come `from` the same sheet or none of them has a
+`from`. Because of the grain, length and width are never swapped to make a match.
 
     Cut list
       Qty  Part                      Length  Width  Thickness
@@ -137,8 +137,10 @@ Qty is the total. The parts keep their order, and the row stands where its first
 that matches no other keeps its plain name. The other sections still name each part by itself, and
 `--group` can be given with `--steps`, in either order.
 
-Sizes can read the same without being equal. The row then has a footnote for each one that was rounded,
-as in `11/16in [1] [2]`. To see which part has which exact size, leave out `--group`.
+Lengths and widths can read the same without being equal. The row then has a footnote for each one that
+was rounded, as in `12in [1] [2]`. To see which part has which exact size, leave out `--group`.
+Thicknesses are still printed as they read, so two rows may differ only by a footnote, as `3/4in [1]` for
+23/32in does from `3/4in`.
 
 ## What's proved, and what isn't
 
@@ -175,9 +177,9 @@ These are proved:
   sizes, unless the part is listed under "Not on a sheet". It's listed only if one of the reasons applies.
 - With `--group`, each part on the cut list is in exactly one row, with its full count, and a row's
   total is the sum of its parts' counts.
-- Parts share a row only if their lengths, widths and thicknesses read the same on the tape, and they
-  have the same sheet or none. All such parts do share one, as long as fractions are kept in lowest
-  terms, which is only tested.
+- Parts share a row only if their lengths and widths read the same on the tape, their thicknesses are
+  exactly equal, and they have the same sheet or none. All such parts do share one, as long as fractions
+  are kept in lowest terms, which is only tested.
 
 The main claims are on `work_out` in src/outcome.stet, `lay_out` in src/layout.stet, and `grouped` in
 src/grouping.stet.

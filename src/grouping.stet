@@ -5,16 +5,22 @@ import ./outcome { Cut }
 import ./tape { Tape }
 
 // What parts have to agree on to be cut alike. The readings stay in the order of the axes, because
-// of the grain.
-data Setup { readings: List<Fraction>, sheet: Size? }
+// of the grain. The thickness is exact, since boards that read the same can be different stock.
+data Setup { readings: List<Fraction>, thickness: Fraction?, sheet: Size? }
 
 fn setup_for(cut: Cut, tape: Tape) -> Setup {
-  Setup { readings: cut.blank.sizes.map(size => tape.reading(size)), sheet: cut.part.sheet }
+  Setup {
+    readings: cut.blank.sizes.map(size => tape.reading(size)),
+    thickness: cut.blank.sizes.get(2),
+    sheet: cut.part.sheet,
+  }
 }
 
-// Whether two parts read the same on the tape, axis by axis, and come from the same sheet or none.
+// Whether two parts read the same on the tape, axis by axis, are exactly as thick as each other,
+// and come from the same sheet or none.
 pub spec fn are_alike(a: Cut, b: Cut, tape: Tape) -> Bool {
   a.part.sheet == b.part.sheet
+    and a.blank.sizes.get(2) == b.blank.sizes.get(2)
     and a.blank.sizes.map(size => tape.reading(size))
       == b.blank.sizes.map(size => tape.reading(size))
 }
@@ -50,6 +56,7 @@ pub fn grouped(cuts: [Cut], tape: Tape) -> List<List<Cut>> {
   prove every setup, row in groups {
     every cut in row {
       setup.sheet == cut.part.sheet
+        and setup.thickness == cut.blank.sizes.get(2)
         and setup.readings == cut.blank.sizes.map(size => tape.reading(size))
     }
   }

@@ -199,17 +199,17 @@ test "there may be nothing to group" {
 
 test "parts that differ but read the same share a row, which tells of every rounding" {
   plan = """
-    part a: 12in by 6in by 11/16in
-    part apart: 12 1/32in by 6in by 17.5mm
-    part b: 2 of 305mm by 6in by 18mm
-    part c: 12in by 6in by 17.5mm
-    part d: 12in by 6in by 18mm
+    part a: 12in by 11/16in by 6in
+    part apart: 12 1/32in by 17.5mm by 6in
+    part b: 2 of 305mm by 18mm by 6in
+    part c: 12in by 17.5mm by 6in
+    part d: 12in by 18mm by 6in
     """
   expect report_on(plan, group_parts: true).text == """
     Cut list
-      Qty  Part                            Length         Width  Thickness
-        5  1 of a, 2 of b, 1 of c, 1 of d  12in [1]       6in    11/16in [2] [3]
-        1  apart                           12 1/16in [4]  6in    11/16in [3]
+      Qty  Part                            Length         Width            Thickness
+        5  1 of a, 2 of b, 1 of c, 1 of d  12in [1]       11/16in [2] [3]  6in
+        1  apart                           12 1/16in [4]  11/16in [3]      6in
 
     Rounded to the nearest 1/16in
       [1]  12in       from exactly 305mm      down by about 0.0079in

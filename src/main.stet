@@ -22,7 +22,7 @@ const max_seconds = 60
 data Options {
   file: cli.FileOrDash?,
   steps: Bool,  // also show what each statement settled when it was met
-  group: Bool,  // put parts on one row if their sizes on the tape, and any sheet, are the same
+  group: Bool,  // put parts on one row if their sizes on the tape, exact thickness and sheet match
 }
 
 Options is cli.Cli { file as "FILE" }
