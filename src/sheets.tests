@@ -21,7 +21,7 @@ test "the report says how many sheets to buy, and how to cut them" {
 
       Buy 2 sheets of birch
         Sheet  Rip   Crosscut
-            1  24in  2 of side, 1 of top
+            1  24in  2 of side, 1 of top (rip to 20in)
             1  12in  4 of shelf
             2  12in  1 of shelf
 
@@ -64,7 +64,7 @@ test "each kind of sheet that has pieces gets a section, and a later piece fills
 
       Buy 2 sheets of oak
         Sheet  Rip    Crosscut
-            1  300mm  1 of door, 1 of stop
+            1  300mm  1 of door, 1 of stop (rip to 50mm)
             1  200mm  1 of rail
             2  300mm  1 of door
 
@@ -113,7 +113,7 @@ test "parts in assemblies are laid out, and the sheets come in the order declare
 
       Buy 1 sheet of thin
         Sheet  Rip    Crosscut
-            1  900mm  1 of high.back, 2 of low.back
+            1  900mm  1 of high.back, 2 of low.back (rip to 600mm)
 
       Buy 2 sheets of birch
         Sheet  Rip    Crosscut
@@ -189,6 +189,43 @@ test "a piece has room for its reading on the tape, up to the sheet's own size" 
         [4]  298mm   from exactly 298.4mm   down by about 0.40mm
         [5]  100mm   from exactly 100.4mm   down by about 0.40mm
         [6]  1003mm  from exactly 1002.5mm  up by about 0.50mm
+
+      """,
+  }
+}
+
+test "a piece that reads narrower than its strip says what to rip it to" {
+  plan = """
+    sheet birch: 96in by 48in by 3/4in, kerf 1/8in
+    part side: 30in by 12in from birch
+    part end: 10in by 11.99in from birch
+    part shelf: 30in by 11 1/2in from birch
+    part rail: 3 of 10in by 100mm from birch
+    """
+  expect report_on(plan) == Report {
+    is_finished: true,
+    text: """
+      Cut list
+        Qty  Part   Length  Width          Thickness
+          1  side   30in    12in           3/4in
+          1  end    10in    12in [1]       3/4in
+          1  shelf  30in    11 1/2in       3/4in
+          3  rail   10in    3 15/16in [2]  3/4in
+
+      Buy 1 sheet of birch
+        Sheet  Rip            Crosscut
+            1  12in           1 of side, 1 of end, 1 of shelf (rip to 11 1/2in), 2 of rail (rip to 3 15/16in [2])
+            1  3 15/16in [2]  1 of rail
+
+      Lengths
+        birch.length     96in
+        birch.width      48in
+        birch.thickness  3/4in
+        birch.kerf       1/8in
+
+      Rounded to the nearest 1/16in
+        [1]  12in       from exactly 11 99/100in  up by about 0.010in
+        [2]  3 15/16in  from exactly 100mm        up by about 0.00049in
 
       """,
   }
