@@ -2,7 +2,7 @@
 // written from the ticket. It works in whole units of 1/80mm, and shares no code with the grouping.
 import random { Rng }
 import ./fraction { Fraction }
-import ./printed { exact_length, read_length, table_of }
+import ./printed { exact_length, read_length, spelled_out, table_of }
 import ./report { report_on }
 
 data DrawnPart { name: Text, count: Int, sizes: List<Int>, sheet: Text? }
@@ -104,12 +104,6 @@ fn other_sections(report: Str) -> List<List<Text>> {
     if title.starts_with("Rounded") { return rows.map(row => row[1..].join(" ")).sorted() }
     ["{title}"] + rows.map(row => row.map(cell => spelled_out(report, cell)).join(" | "))
   })
-}
-
-fn spelled_out(report: Str, cell: Str) -> Text {
-  if not cell.ends_with("]") { return cell }
-  exact = exact_length(report, cell)
-  "{cell.cut('[').0}from {exact.numerator}/{exact.denominator}"
 }
 
 test "grouping changes only the cut list and the numbers of the footnotes" (seed: u64) {

@@ -2,7 +2,7 @@
 // The model works in whole units of 1/80mm, and shares no code with the layout.
 import random { Rng }
 import ./fraction { Fraction }
-import ./printed { exact_length, read_length, table_of }
+import ./printed { exact_length, read_length, spelled_out, table_of }
 import ./report { report_on }
 
 // A size of none is left free.
@@ -128,13 +128,20 @@ fn heading(report: Str, sheet: Str) -> Text? {
   copy try report.lines().first_where(line => line.starts_with("Buy") and line.contains(sheet))
 }
 
-// Returns a name for each piece in a cell such as `2 of side, 1 of top`.
-fn names_in(crosscut: Str) -> List<Text> {
+// `rip` is the width that the piece is to be ripped to again, as it's printed.
+data PrintedPiece { name: Text, rip: Text? }
+
+// Returns each piece in a cell such as `2 of side, 1 of top (rip to 20in)`.
+fn pieces_in(crosscut: Str) -> List<PrintedPiece> {
   crosscut.split_text(", ").flat_map(run => {
-    (count, some(name)) = run.cut_text(" of ") else panic("`{run}` has no count")
-    List.filled(count.to_int() else panic("`{count}` isn't a count"), "{name}")
+    (count, some(rest)) = run.cut_text(" of ") else panic("`{run}` has no count")
+    (name, mark) = rest.cut_text(" (rip to ")
+    rip = mark.map(text => "{text.strip_suffix(")") else panic("`{run}` has no `)`")}")
+    List.filled(count.to_int() else panic("`{count}` isn't a count"), PrintedPiece { name, rip })
   })
 }
+
+fn names_in(crosscut: Str) -> List<Text> { pieces_in(crosscut).map(piece => piece.name) }
 
 fn cut_list_row(report: Str, name: Str) -> List<Text> {
   table_of(report, "Cut list").first_where(row => row[1] == name) else panic("{name} isn't cut")
@@ -166,9 +173,11 @@ test "the sheets, strips and reasons are the model's" (seed: u64) {
   }
 }
 
+fn on_tape(cell: Str) -> Fraction { read_length(cell.cut('[').0.trim()) }
+
 // Returns the size that a cell is cut to, which stops at the sheet's own.
 fn cut_size(report: Str, cell: Str, is_to_tape: Bool, whole: Int?) -> Int {
-  size = if is_to_tape { read_length(cell.cut('[').0.trim()) } else { exact_length(report, cell) }
+  size = if is_to_tape { on_tape(cell) } else { exact_length(report, cell) }
   units = size.times(Fraction.of(80)).numerator.to_int() else panic("it's small")
   if is_to_tape { min(units, known(whole)) } else { units }
 }
@@ -202,9 +211,29 @@ test "following the report gives every piece, cut to the exact sizes or to the t
   }
 }
 
+test "following a strip's row gives each piece the cut list's width, with no rip to spare" (
+  seed: u64,
+) {
+  var rng = random.new(seed)
+  drawn = draw(edit rng)
+  report = report_on(drawn.lines().join("\n")).text
+  for sheet in drawn.sheets {
+    for row in printed_strips(report, sheet.name) {
+      for piece in pieces_in(row[2]) {
+        width = cut_list_row(report, piece.name)[3]
+        if piece.rip is some(rip) {
+          expect rip == width and on_tape(row[1]).exceeds(on_tape(rip))
+        } else {
+          expect on_tape(row[1]) == on_tape(width)
+        }
+      }
+    }
+  }
+}
+
 // A footnote's number goes by the order of the parts, so this looks up the length behind it.
-fn layout_in(report: Str, sheet: Str) -> (Text?, List<(Text, Fraction, Text)>) {
-  rows = printed_strips(report, sheet).map(row => (row[0], exact_length(report, row[1]), row[2]))
+fn layout_in(report: Str, sheet: Str) -> (Text?, List<List<Text>>) {
+  rows = printed_strips(report, sheet).map(row => row.map(cell => spelled_out(report, cell)))
   (heading(report, sheet), rows)
 }
 

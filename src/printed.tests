@@ -53,6 +53,19 @@ pub fn exact_length(report: Str, cell: Str) -> Fraction {
   read_length(note[2].trim_prefix("from exactly "))
 }
 
+// Replaces the number of each footnote in a cell with what the footnote says.
+pub fn spelled_out(report: Str, cell: Str) -> Text {
+  var text: Text = cell
+  if not cell.has('[') { return text }
+
+  for note in table_of(report, "Rounded") {
+    text = text.replace("{note[1]} {note[0]}", "{note[1]} {note[2]}")
+  }
+
+  if text.has('[') { panic("`{cell}` has no footnote, or another length's") }
+  text
+}
+
 // Reads a formula such as `2 * a / 3 - 24mm`. Returns its millimeters, and then how many of each
 // name it has.
 pub fn read_formula(text: Str, names: [Text]) -> List<Fraction> {
