@@ -23,6 +23,7 @@
     loses a piece. Without `--group`, no parts share a row.
 12. A plan with a listed length below zero is never called finished.
 13. Parts of different thicknesses never share a row.
+14. Following a strip's row gives every piece the width that the cut list shows.
 
 ## Other rules
 - A part is held back if any of its sizes rests on a statement that's in a conflict. The other parts

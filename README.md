@@ -98,14 +98,16 @@ prints this after the cut list:
 
     Buy 2 sheets of birch
       Sheet  Rip   Crosscut
-          1  24in  2 of side, 1 of top
+          1  24in  2 of side, 1 of top (rip to 20in)
           1  12in  4 of shelf
           2  12in  1 of shelf
 
-Each row is a strip, which you rip along the sheet's length and then crosscut. Because of the grain, a
-piece's length always runs along the sheet's. Each way, a piece takes up the larger of its exact size
-and its reading on the tape, but never more than the sheet's own size. There's one kerf between
-neighbors, and none at the edges.
+Each row is a strip, which you rip along the sheet's length and then crosscut. A part whose width reads
+differently on the tape from the strip's Rip needs a second rip, and is marked with that width.
+
+Because of the grain, a piece's length always runs along the sheet's. Each way, a piece takes up the
+larger of its exact size and its reading on the tape, but never more than the sheet's own size. There's
+one kerf between neighbors, and none at the edges.
 
 The widest piece goes first, then the longest, and then they go by name. Each is put in the earliest
 strip that has enough length left. If none has, it starts a strip on the first sheet that has enough
@@ -190,8 +192,8 @@ These are only tested, mostly by comparing generated plans with a separate model
   rings of arguments, and what each name means, including the sheet after `from`. So it's only tested
   that `6ft-2in` and `1-1/2` are refused, and that one use's unknowns never leak into another's.
 - **Printing the report,** including `--steps`, and the exit code. So it's only tested that every
-  rounding has a footnote, even in a shared row, and that a strip's printed Rip is wide enough for its
-  pieces.
+  rounding has a footnote, even in a shared row, that a strip's printed Rip is wide enough for its
+  pieces, and that following its row gives each piece the width on the cut list.
 - **Which layout you get.** That's the strip and the sheet that each piece goes on, and so how many
   sheets to buy, and that moving lines doesn't change them. It's also that a piece takes up no more room
   than it needs, and which reason is given for a part that's left off.

@@ -108,7 +108,7 @@ fn Writer.sheets_to_buy(edit self) -> Text {
     last_sheet = strips.map(strip => strip.sheet).max() else continue
     var rows: List<List<Text>> = [["Sheet", "Rip", "Crosscut"]]
     for strip in strips.sorted_by(each => each.sheet) {
-      rows.push(["{strip.sheet + 1}", @rounding.show(strip.pieces[0].size.width), crosscuts(strip)])
+      rows.push(strip_row(strip, edit @rounding))
     }
 
     sheets = if last_sheet == 0 { "1 sheet" } else { "{last_sheet + 1} sheets" }
@@ -120,8 +120,18 @@ fn Writer.sheets_to_buy(edit self) -> Text {
   sections.join("\n")
 }
 
-fn crosscuts(strip: Strip) -> Text {
-  strip.pieces.chunks_by(piece => piece.name).map(run => "{run.size} of {run[0].name}").join(", ")
+// A strip is ripped to its first piece, which is the widest. One that reads narrower is marked.
+fn strip_row(strip: Strip, edit rounding: Rounding) -> List<Text> {
+  rip = strip.pieces[0].size.width
+  var row: List<Text> = ["{strip.sheet + 1}", rounding.show(rip)], crosscuts = List<Text>()
+  for run in strip.pieces.chunks_by(piece => piece.name) {
+    width = run[0].size.width
+    is_narrower = rounding.tape.reading(width) != rounding.tape.reading(rip)
+    mark = if is_narrower { " (rip to {rounding.show(width)})" } else { "" }
+    crosscuts.push("{run.size} of {run[0].name}{mark}")
+  }
+
+  row + [crosscuts.join(", ")]
 }
 
 fn Writer.left_off(self) -> Text {
