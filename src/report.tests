@@ -242,6 +242,36 @@ test "no size is taken from one `=` of a chain while another is in a conflict" {
   expect rows_of(plan, "Not on the cut list") == ["rail waiting length is in dispute"]
 }
 
+test "a conflict isn't blamed on lines that a chain has no need of" {
+  plan = """
+    let rail = 10in
+    let left = rail, right
+    10in = left = right
+    right = 12in
+    """
+  expect report_on(plan) == Report {
+    is_finished: false,
+    text: """
+      Cut list
+        nothing to cut yet
+
+      Lengths
+        rail   in dispute
+        left   in dispute
+        right  in dispute
+
+      Conflicts
+        line 4: right = 12in
+          is off by 2in, given
+            line 3: 10in = left = right
+        These lead to the same conflicts by another way
+            line 1: let rail = 10in
+            line 2: let left = rail, right
+
+      """,
+  }
+}
+
 const drawer = """
   assembly drawer(opening) \{
     let width
