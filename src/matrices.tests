@@ -74,7 +74,7 @@ pub fn agreeing(rows: [List<Int>]) -> List<List<Int>> {
   kept
 }
 
-fn subset(rows: [List<Int>], members: Int) -> List<List<Int>> {
+pub fn subset(rows: [List<Int>], members: Int) -> List<List<Int>> {
   var chosen = List<List<Int>>()
   for index, row in rows {
     if (members >> index) & 1 == 1 { chosen.push(row) }
