@@ -48,6 +48,10 @@
   no length is taken from the others. The sizes on a `part` line, the equations on a `let` line and the
   arguments of a `use` are separate statements, so a conflict in one leaves the others alone. The report
   then says which it means, as in `line 1, for ply: let ply = 18mm, height = 700mm`.
+- A statement after "given" is needed if, without it, no `=` of the statement that's off would have a part
+  in any conflict with the rest. So a chain that can't hold by itself is given nothing. How far off a
+  statement is goes by the ones that it's given, and two conflicts that come down to the same equations
+  are listed once.
 - A `number` is a definition and not an equation, so it's never solved for or named in a conflict.
 - A definition rests on each name that it mentions, even one that's multiplied by 0. If a ring has both
   numbers and arguments, the message names one of the numbers.

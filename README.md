@@ -78,6 +78,10 @@ A part stays off the cut list, with the reason, if one of its sizes is free, is 
 on a statement that's in a conflict. For this, each equation on a `let` line, each size on a `part`
 or `sheet` line and each argument of a `use` is a statement of its own.
 
+A conflict says how far off one statement is, "given" others. It needs every one of those, with a chain
+such as `a = b = c` counted as one statement. Any other statements that are in dispute are listed under
+"These lead to the same conflicts by another way".
+
 A length under "Lengths" that's below zero, such as the gap between shelves that can't fit, is listed
 again with its exact value, after the roundings:
 
@@ -161,7 +165,8 @@ These are proved:
 - No size on the cut list rests on an equation that's in a conflict, and no set of your equations that
   agree with each other rules it out.
 - A conflict is found if the equations can't all be true, and only then. The equations in each
-  conflict really can't be true together.
+  conflict really can't be true together. If a chain lets a conflict do without some statements, that
+  the rest still conflict is checked each time.
 - A length is left free only if the equations don't settle it. Every part whose sizes are known and
   above zero is on the cut list.
 - The working out isn't counted as finished while a `let` length or a sheet's is below zero. Listing
@@ -183,8 +188,8 @@ These are proved:
   exactly equal, and they have the same sheet or none. All such parts do share one, as long as fractions
   are kept in lowest terms, which is only tested.
 
-The main claims are on `work_out` in src/outcome.stet, `lay_out` in src/layout.stet, and `grouped` in
-src/grouping.stet.
+The main claims are on `work_out` in src/outcome.stet, `lay_out` in src/layout.stet, `grouped` in
+src/grouping.stet, and `narrowed_conflicts` in src/blame.stet.
 
 These are only tested, mostly by comparing generated plans with a separate model:
 

@@ -45,6 +45,10 @@ pub fn Linear.variable(index: Size) -> Linear {
   Linear { terms: [Term { index, coefficient: Integer.from_int(1) }] }
 }
 
+pub fn Linear.has(self, index: Size) -> Bool {
+  @terms.get(@terms.partition_point(term => term.index < index))?.index == index
+}
+
 pub fn Linear.coefficient(self, index: Size) -> Integer {
   term = @terms.first_where(each => each.index == index) else return Integer.from_int(0)
   term.coefficient

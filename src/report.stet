@@ -1,5 +1,6 @@
 // Writes what the user reads about a plan. Nothing here uses a port.
 import unicode
+import ./blame { narrowed_conflicts }
 import ./formula { Formula }
 import ./fraction { Fraction }
 import ./grouping { grouped, quantity }
@@ -246,7 +247,7 @@ fn multiple_text(times: Fraction, name: Str) -> Text {
 fn Writer.conflicts(self) -> Text {
   quotes = @disputed_quotes()
   var rows = List<List<Text>>(), named = Set<Text>()
-  for conflict in @outcome.findings.conflicts {
+  for conflict in narrowed_conflicts(@outcome) {
     statement = quotes[conflict.equation]
     sources = Set.of(conflict.sources.map(source => copy quotes[source])).keys()
     others = sources.filter(source => source != statement)

@@ -272,6 +272,56 @@ test "a conflict isn't blamed on lines that a chain has no need of" {
   }
 }
 
+test "a chain that's off by itself is given no other line, and is listed once" {
+  chain = each("10in = b = 12in", "12in = b = 10in", "11in = b = 13in")
+  expect rows_of("let a = 10in\nlet b = a\n{chain}", "Conflicts") == [
+    "line 3: {chain}",
+    "is off by 2in",
+    "These lead to the same conflicts by another way",
+    "line 1: let a = 10in",
+    "line 2: let b = a",
+  ]
+}
+
+test "how far off a line is goes by the statements that it's given" {
+  plan = "let rail = 10in\nlet left = rail, right\n11in = left = right\nright = 12in"
+  expect rows_of(plan, "Conflicts") == [
+    "line 3: 11in = left = right",
+    "is off by 1in, given",
+    "line 1: let rail = 10in",
+    "line 2: let left = rail, right",
+    "line 4: right = 12in",
+    "is off by 1in, given",
+    "line 3: 11in = left = right",
+  ]
+}
+
+test "a line may be off given a chain that can't hold itself, and the lines that lead to it" {
+  expect rows_of("let a = 1in = 2in\nlet b = a\nb = 5in", "Conflicts")[2..]
+    == ["line 3: b = 5in", "is off by 4in, given", "line 1: let a = 1in = 2in", "line 2: let b = a"]
+  expect rows_of("let a, c = 3mm\nc = 2mm = a = 1mm\nc = a", "Conflicts") == [
+    "line 2: c = 2mm = a = 1mm",
+    "is off by 1mm",
+    "line 3: c = a",
+    "is off by 1mm, given",
+    "line 2: c = 2mm = a = 1mm",
+    "These lead to the same conflicts by another way",
+    "line 1: let a, c = 3mm",
+  ]
+}
+
+test "a statement that isn't needed is left out, though one on its line is" {
+  expect rows_of("let a = 1mm, b = 2mm, c, d\n1mm = a = c\nd = b + c\nd = 5mm", "Conflicts") == [
+    "line 4: d = 5mm",
+    "is off by 2mm, given",
+    "line 1, for b: let a = 1mm, b = 2mm, c, d",
+    "line 2: 1mm = a = c",
+    "line 3: d = b + c",
+    "These lead to the same conflicts by another way",
+    "line 1, for a: let a = 1mm, b = 2mm, c, d",
+  ]
+}
+
 const drawer = """
   assembly drawer(opening) \{
     let width

@@ -151,9 +151,22 @@ pub fn solve(equations: [Formula], unknown_count: Size) -> Solution {
   Solution { answers, overlaps }
 }
 
-// Takes in the next equation. Its last unknown is eliminated until it ends in one that has no row
-// yet, or has none left. The others can wait for `answers`, which saves rewriting the earlier rows
-// after each equation.
+// Returns a sum for each overlap, which says how many of each equation to add up so that no unknown
+// is left. If they then come to a length, that's one more term, numbered after the last equation.
+// Each sum has an equation that no other has, and all such sums can be made from these.
+pub fn ties_among(equations: [Formula]) -> List<Linear> {
+  var system = System { equations }, ties = List<Linear>()
+  one = Integer.from_int(1)
+  for index in 0..equations.size {
+    row = system.reduce(index) else continue
+    length = Linear.variable(equations.size).times(row.sum.coefficient(millimeter))
+    ties.push(combine(one, row.sources, one, length))
+  }
+
+  ties
+}
+
+// Takes in the next equation.
 fn System.meet(edit self, index: Size) -> Overlap? {
   require index < @equations.size
   claim @equations == old @equations
@@ -179,6 +192,17 @@ fn System.meet(edit self, index: Size) -> Overlap? {
       }
   }
 
+  row = try @reduce(index)
+  proof row_holds_with_sources(row, @equations)
+  row.overlap(index, @equations[index])
+}
+
+// Eliminates an equation's last unknown until it ends in one that has no row yet, and becomes that
+// row. The others can wait for `answers`, which saves rewriting the earlier rows after each
+// equation. If no unknown is left, it returns what is.
+fn System.reduce(edit self, index: Size) -> Row? {
+  require index < @equations.size
+
   var row = Row { sum: @equations[index].sum, sources: Linear.variable(index) }
   while row.last_unknown() is some(unknown) {
     invariant row.follows(@equations)
@@ -195,8 +219,7 @@ fn System.meet(edit self, index: Size) -> Overlap? {
     row = row.without(unknown, other)
   }
 
-  proof row_holds_with_sources(row, @equations)
-  row.overlap(index, @equations[index])
+  row
 }
 
 // Substitutes each row into the later ones, so that just its own unknown and free ones are left.
