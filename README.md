@@ -219,5 +219,7 @@ and no report. The last line on standard error says which, after a trace from th
 of an assembly take about a second. A chain of lengths that each rest on the last takes memory by its
 square, about 200 MB for 2,000. With a part on each link, a chain or a ring of arguments also takes
 time by its cube, about 3 seconds for 1,000. Laying out 10,000 pieces takes about half a second.
+Finding which statements a conflict needs takes longer if its chains repeat other statements: about half
+a second for one conflict that runs through 1,000 such chains, and 10 seconds for 300 through 300 each.
 Every row of the cut list is padded to the longest, so with `--group`, 5,000 parts on one row beside
 5,000 other rows make a report of about 470 MB, and 10,000 of each go over the limit on memory.

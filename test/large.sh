@@ -134,3 +134,11 @@ grep -Eq '^ +10000 +25in \[[0-9]+\] +1 of p10000$' out
 
 echo 'part more: 1in by 1in from birch' >> pieces.plan
 expect_refusal pieces.plan 'line 10002: the plan would lay out more than 10,000 pieces'
+
+# As many pieces again, in strips where nearly all of them need a second rip.
+awk 'BEGIN {
+  print "sheet birch: 96in by 48in by 3/4in, kerf 0\ntape 1/1000in"
+  for (i = 1; i <= 10000; i++) printf "part p%d: 1in by %din / 1000 from birch\n", i, i
+}' > rips.plan
+"$PROGRAM" rips.plan > out
+test "$(grep -o '(rip to ' out | wc -l)" -eq 9895
