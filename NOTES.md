@@ -1,9 +1,9 @@
 # Notes
 
 ## Open questions
-- With `--group`, parts can read the same on the tape and still differ in their exact sizes. Their row
-  has all of their footnotes (see below), but doesn't say which part each is for. The report without
-  `--group` does. Should the row say so too?
+- A statement may be off by one amount given three lines, and by another given just one of them. The
+  report quotes the one line, with its amount. So after `let a = 1in`, `a = 2in = 5in` is only "off by
+  3in", and the `let` is under "another way". Should it also say that the chain is 1in off, given the `let`?
 
 ## Rules that must always hold
 1. My lengths stay exact. Nothing is rounded until it's printed.
@@ -35,15 +35,16 @@
 - A length that's halfway between two marks is rounded away from zero. Thicknesses are rounded like
   any other length.
 - A size in a shared row has a footnote for each different exact length that was rounded to it, as in
-  `12in [1] [2]`, so that rule 2 holds for every part. Footnotes are numbered as they first appear,
-  so `--group` can change their numbers. A size that's printed exactly because it would read as 0
-  matches only that same exact size.
+  `12in [1] [2]`, so that rule 2 holds for every part. It needn't say which part each is for. Footnotes
+  are numbered as they first appear, so `--group` can change their numbers. A size that's printed exactly
+  because it would read as 0 matches only that same exact size.
 - On an inch tape, an exact value that comes from metric lengths is written in mm, as in `18mm`.
-- Where there's a choice of which lengths to call free, it's those that are declared first, with the
-  top level ahead of assemblies. Moving a declaration can change that, but moving an equation can't.
-  An argument in a ring is called free only where no `let` length or part's size will do.
-- The order of the lines decides which statement of a conflict is called "off", but not which
-  lengths are in dispute. A length in dispute is shown with no value or formula.
+- Where there's a choice of which lengths to call free, `let` lengths and sheets' come ahead of parts'
+  sizes. Of the former, it's those that are declared first, with the top level ahead of assemblies. Parts
+  go in the order of the cut list. An argument in a ring is called free only where none of those will do.
+- The order of the declarations can decide which unsettled length is called free, and which is in dispute.
+  The order of the equations can't, but it does decide which statement of a conflict is called "off". A
+  length in dispute is shown with no value or formula.
 - A chain such as `a = b = c` says that each side equals every other, so if one `=` is in a conflict,
   no length is taken from the others. The sizes on a `part` line, the equations on a `let` line and the
   arguments of a `use` are separate statements, so a conflict in one leaves the others alone. The report
