@@ -169,8 +169,8 @@ These are proved:
   the rest still conflict is checked each time.
 - A length is left free only if the equations don't settle it. Every part whose sizes are known and
   above zero is on the cut list.
-- The working out isn't counted as finished while a `let` length or a sheet's is below zero. Listing
-  those, and the exit code, are only tested.
+- A plan isn't judged finished while a length that goes under "Lengths" is below zero. Which lengths go
+  there, the "Below zero" section and the exit code are only tested.
 - Nothing is in dispute unless the plan has a conflict. That a conflict holds back no more lengths and
   parts than it has to is only tested.
 - Reordering equations that agree doesn't change which lengths are settled, or their values, and
