@@ -1,10 +1,5 @@
 # Notes
 
-## Open questions
-- A statement may be off by one amount given three lines, and by another given just one of them. The
-  report quotes the one line, with its amount. So after `let a = 1in`, `a = 2in = 5in` is only "off by
-  3in", and the `let` is under "another way". Should it also say that the chain is 1in off, given the `let`?
-
 ## Rules that must always hold
 1. My lengths stay exact. Nothing is rounded until it's printed.
 2. Whenever a length is rounded to my tape, I'm told, and it goes to the nearest mark.
@@ -50,9 +45,9 @@
   arguments of a `use` are separate statements, so a conflict in one leaves the others alone. The report
   then says which it means, as in `line 1, for ply: let ply = 18mm, height = 700mm`.
 - A statement after "given" is needed if, without it, no `=` of the statement that's off would have a part
-  in any conflict with the rest. So a chain that can't hold by itself is given nothing. How far off a
-  statement is goes by the ones that it's given, and two conflicts that come down to the same equations
-  are listed once.
+  in any conflict with the rest. So a chain that can't hold by itself is given no other line: after
+  `let a = 1in`, `a = 2in = 5in` is only "off by 3in". How far off a statement is goes by the ones that
+  it's given, and two conflicts that come down to the same equations are listed once.
 - A `number` is a definition and not an equation, so it's never solved for or named in a conflict.
 - A definition rests on each name that it mentions, even one that's multiplied by 0. If a ring has both
   numbers and arguments, the message names one of the numbers.
