@@ -220,6 +220,27 @@ test "parts that differ but read the same share a row, which tells of every roun
     """
 }
 
+test "a shared size has a footnote for each part that's rounded to it, up or down" {
+  plan = """
+    part a: 12in by 6in by 3/4in
+    part b: 2 of 305mm by 6in by 3/4in
+    part c: 304.5mm by 6in by 3/4in
+    """
+  expect report_on(plan, group_parts: true) == Report {
+    is_finished: true,
+    text: """
+      Cut list
+        Qty  Part                    Length        Width  Thickness
+          4  1 of a, 2 of b, 1 of c  12in [1] [2]  6in    3/4in
+
+      Rounded to the nearest 1/16in
+        [1]  12in  from exactly 305mm    down by about 0.0079in
+        [2]  12in  from exactly 304.5mm  up by about 0.012in
+
+      """,
+  }
+}
+
 test "thin plywood doesn't share a row with stock that's true to its label" {
   plan = """
     let ply = 23/32in

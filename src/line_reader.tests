@@ -37,6 +37,11 @@ test "products bind more tightly than sums" {
   ])
 }
 
+test "a name can't have a combining mark" {
+  expect read("h\u{f6}he") == :name("h\u{f6}he")
+  expect complaint("ho\u{308}he") == "expected the end, but found `\u{308}he`"
+}
+
 test "a mistake says what was wrong" {
   expect complaint("a +") == "expected a length, a number or a name, but found the end of the line"
   expect complaint("(a b") == "expected `)`, but found `b`"

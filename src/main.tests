@@ -52,6 +52,14 @@ test "a plan that can't be read exits with 2, and prints no report" with scenari
   })
 }
 
+test "a count of 0 is refused, even as an argument" with scenarios {
+  with_tool(() => {
+    bay = "assembly bay(shelves) \{\npart shelf: shelves of 20in by 10in by 3/4in\n}"
+    expect run_command("", input: "{bay}\nuse open: bay(0)\n")
+      == refusal("line 2: a count has to be a whole number, and at least 1 (in `open`)")
+  })
+}
+
 test "feet and inches that are joined by a hyphen are refused" with scenarios {
   with_tool(() => {
     side = "let depth = 12in\npart side: 2 of 6ft-2in by depth by 3/4in\n"

@@ -283,6 +283,30 @@ test "a chain that's off by itself is given no other line, and is listed once" {
   ]
 }
 
+test "a chain that can't hold by itself is off only by its own amount" {
+  plan = """
+    let a = 1in
+    a = 2in = 5in
+    """
+  expect report_on(plan) == Report {
+    is_finished: false,
+    text: """
+      Cut list
+        nothing to cut yet
+
+      Lengths
+        a  in dispute
+
+      Conflicts
+        line 2: a = 2in = 5in
+          is off by 3in
+        These lead to the same conflicts by another way
+            line 1: let a = 1in
+
+      """,
+  }
+}
+
 test "how far off a line is goes by the statements that it's given" {
   plan = "let rail = 10in\nlet left = rail, right\n11in = left = right\nright = 12in"
   expect rows_of(plan, "Conflicts") == [
@@ -355,6 +379,38 @@ test "counts multiply through nested assemblies, and an argument may be a number
   expect rows_of(plan, "Cut list")[1..] == ["6 pair.small.front 274mm 100mm 12mm"]
 }
 
+test "an assembly passes over its user's names, and one that isn't used isn't looked into" {
+  plan = """
+    let ply = 18mm
+    assembly drawer \{
+      part side: 2 of 400mm by 100mm by ply
+    }
+    assembly chest \{
+      let ply = 12mm
+      part back: 700mm by 500mm by ply
+      use d: 3 of drawer
+    }
+    assembly spare \{
+      part lid: 1m by 1m by unheard_of
+    }
+    use c: 2 of chest
+    """
+  expect report_on(plan) == Report {
+    is_finished: true,
+    text: """
+      Cut list
+        Qty  Part      Length  Width  Thickness
+          2  c.back    700mm   500mm  12mm
+         12  c.d.side  400mm   100mm  18mm
+
+      Lengths
+        ply    18mm
+        c.ply  12mm
+
+      """,
+  }
+}
+
 test "a conflict says which use of an assembly it's in" {
   plan = "{drawer}\nuse top: drawer(100mm)\ntop.width = 75mm"
   expect rows_of(plan, "Conflicts") == [
@@ -395,6 +451,47 @@ test "the steps don't say that a part can be cut until its last size is settled"
   expect report_on("part lid: ? by ? by ?\n{lines.join("\n")}", show_steps: true).text.starts_with(
     "Steps\n  line 2: {lines[0]}\n  line 3: {lines[1]}\n  line 4: {lines[2]}\n    so lid can be cut\n"
   )
+}
+
+test "the steps and the formulas are exact, though the lengths are rounded" {
+  plan = """
+    tape 0.5cm
+    let a, b, depth, rest
+    part lid: a by b by 0.2cm
+    a + b = 50cm
+    a - b = 10.5cm
+    rest = 2/3 * (depth - a)
+    """
+  expect report_on(plan, show_steps: true) == Report {
+    is_finished: false,
+    text: """
+      Steps
+        line 3: part lid: a by b by 0.2cm
+        line 4: a + b = 50cm
+        line 5: a - b = 10.5cm
+          so a = 30.25cm
+          so b = 19.75cm
+          so lid can be cut
+        line 6: rest = 2/3 * (depth - a)
+
+      Cut list
+        Qty  Part  Length      Width     Thickness
+          1  lid   30.5cm [1]  20cm [2]  0.2cm
+
+      Lengths
+        a  30.5cm [1]
+        b  20cm [2]
+
+      Rounded to the nearest 0.5cm
+        [1]  30.5cm  from exactly 30.25cm  up by about 0.25cm
+        [2]  20cm    from exactly 19.75cm  up by about 0.25cm
+
+      Still free, for want of 1 equation
+        depth  could be anything
+        rest   = 2 * depth / 3 - 20 1/6cm
+
+      """,
+  }
 }
 
 const cabinet: [u8] = embed "../examples/cabinet.plan"
@@ -533,6 +630,30 @@ test "a fraction is subtracted if it has a unit, or if the hyphen has a space be
 
       Lengths
         w  20in
+
+      """,
+  }
+}
+
+test "a bare fraction after a slash divides twice, and a unit wins over a name" {
+  plan = """
+    let a = 30in / 3/4, b = 30in / (3/4)
+    let m = 1/2in, c = 20in + 2m
+    """
+  expect report_on(plan) == Report {
+    is_finished: true,
+    text: """
+      Cut list
+        nothing to cut yet
+
+      Lengths
+        a  2 1/2in
+        b  40in
+        m  1/2in
+        c  98 3/4in [1]
+
+      Rounded to the nearest 1/16in
+        [1]  98 3/4in  from exactly 2508mm  up by about 0.0098in
 
       """,
   }

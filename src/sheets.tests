@@ -317,6 +317,48 @@ test "nothing is laid out on a sheet whose lengths are free or in dispute" {
   }
 }
 
+test "a bad kerf and a conflict in an assembly each keep a part off its sheet" {
+  plan = """
+    sheet oak: 2m by 1m by 18mm, kerf -3mm
+    assembly box(opening) \{
+      part front: opening by 100mm from oak
+    }
+    use top: box(500mm)
+    use low: box(600mm)
+    top.front.width = 90mm
+    """
+  expect report_on(plan) == Report {
+    is_finished: false,
+    text: """
+      Cut list
+        Qty  Part       Length  Width  Thickness
+          1  low.front  600mm   100mm  18mm
+
+      Not on a sheet
+        top.front  not on the cut list
+        low.front  check oak.kerf
+
+      Lengths
+        oak.length     2000mm
+        oak.width      1000mm
+        oak.thickness  18mm
+        oak.kerf       -3mm
+
+      Below zero
+        oak.kerf  comes to -3mm
+
+      Not on the cut list
+        top.front  waiting  width is in dispute
+
+      Conflicts
+        line 7: top.front.width = 90mm
+          is off by 10mm, given
+            line 3, in top, for front.width: part front: opening by 100mm from oak
+
+      """,
+  }
+}
+
 test "`sheet`, `kerf` and `from` still work as names" {
   plan = """
     let sheet = 18mm, kerf = 3mm, from = 400mm
