@@ -1,12 +1,11 @@
 // Decides which statements each conflict is blamed on. The solver names no equation that it doesn't
 // need, but a chain is quoted whole, and its other equations may do the work of other statements.
-import big { Integer }
 import graph
+import ./cancellation { Cancellation }
 import ./design { Equation }
 import ./formula { millimeter }
-import ./linear { Linear, combine }
 import ./outcome { Outcome }
-import ./solver { Overlap, solve, ties_among }
+import ./solver { Overlap, cancellations_among, solve }
 
 // Returns the conflicts to report. Without any one of the other statements that a conflict has
 // sources in, the statement that's off would be in no conflict with the rest.
@@ -47,23 +46,23 @@ fn narrowed(conflict: Overlap, equations: [Equation], overlapping: Set<Size>) ->
 
   drop_loose_ends(edit statements, equations)
   members = statements.flat_map(statement => copy statement)
-  var ties = Ties {
-    sums: ties_among(members.map(member => equations[member].difference))
-      .map(sum => Frozen.of(sum)),
+  var search = Search {
+    cancellations: cancellations_among(members.map(member => equations[member].difference))
+      .map(each => Frozen.of(each)),
     first_own: members.size - statements[statements.size - 1].size,
-    contradiction: members.size,
+    equation_count: members.size,
   }
 
   var start = 0, is_narrowed = false
   for given in statements[..statements.size - 1] {
-    if ties.spare(start, start + given.size) { is_narrowed = true }
+    if search.spare(start, start + given.size) { is_narrowed = true }
     start += given.size
   }
 
   if not is_narrowed { return none }
 
   off = members.find(conflict.equation) else panic("an equation is among its own sources")
-  conflict_among(ties.one_conflict(off).map(at => members[at]), equations)
+  conflict_among(search.one_conflict(off).map(at => members[at]), equations)
 }
 
 // Returns the equations of each statement that has one of the sources, which are in order.
@@ -117,19 +116,19 @@ fn conflict_among(sources: [Size], equations: [Equation]) -> Overlap {
 
   // No unknown's answer is wanted, so their count is given as 0.
   [overlap] = solve(sources.map(source => equations[source].difference), 0).overlaps
-    else panic("a tie has no equation to spare")
-  if overlap.gap.is_zero() { panic("a tie that comes to a length is a conflict") }
+    else panic("the search leaves no equation to spare")
+  if overlap.gap.is_zero() { panic("the search leaves a conflict") }
 
   Overlap { equation: sources[overlap.equation], sources: copy sources, gap: overlap.gap }
 }
 
-// How the equations of a conflict's statements depend on each other, as `ties_among` gives it.
-// Those from `first_own` on belong to the statement that's off. Taking equations out of these sums
-// costs much less than solving the rest again.
-type Ties { sums: List<Frozen<Linear>>, first_own: Size, contradiction: Size }
+// How the equations of a conflict's statements depend on each other. Those from `first_own` on
+// belong to the statement that's off. Taking an equation out of the cancellations costs much less
+// than solving the rest again.
+type Search { cancellations: List<Frozen<Cancellation>>, first_own: Size, equation_count: Size }
 
 // Takes out the equations from `start` to `end`, unless the statement would no longer be off.
-fn Ties.spare(edit self, start: Size, end: Size) -> Bool {
+fn Search.spare(edit self, start: Size, end: Size) -> Bool {
   var rest = self
   for equation in start..end { rest.remove(equation) }
   if not rest.is_off() { return false }
@@ -138,54 +137,57 @@ fn Ties.spare(edit self, start: Size, end: Size) -> Bool {
   true
 }
 
-// Uses up one sum that has the equation, to cancel it from the others. A repeat is used if there is
-// one, since that leaves each conflict as far off as it was.
-fn Ties.remove(edit self, equation: Size) {
-  holders = @sums.filter(sum => sum.has(equation))
-  at = holders.find_min_by(sum => (sum.has(@contradiction), sum.terms.size)) else return
-  @sums.retain(sum => not sum.has(equation))
-  for other, sum in holders {
-    if other != at { @sums.push(Frozen.of(canceled(sum, equation, holders[at]))) }
+// Uses up one cancellation that has the equation, to drop it from the others. A repeat is used if
+// there is one, since that leaves each conflict as far off as it was.
+fn Search.remove(edit self, equation: Size) {
+  holders = @cancellations.filter(each => each.has(equation))
+  used = holders.find_min_by(each => (each.is_conflict(), each.multiples.terms.size)) else return
+  @cancellations.retain(each => not each.has(equation))
+  for at, holder in holders {
+    if at != used {
+      @cancellations.push(Frozen.of(holder.without(equation, holders[used])))
+    }
   }
 }
 
-fn canceled(sum: Linear, equation: Size, pivot: Linear) -> Linear {
-  rest = combine(pivot.coefficient(equation), sum, sum.coefficient(equation).neg(), pivot)
-  rest.divided_by(rest.common_factor_with(Integer.from_int(0)))
-}
-
-// Whether the statement has an equation that's in dispute, as `findings_of` would judge it.
-fn Ties.is_off(self) -> Bool {
-  if not @sums.any(sum => sum.has(@contradiction)) { return false }
-  if @sums.any(sum => @is_own_conflict(sum)) { return true }
+// Whether the statement has an equation that's in dispute, as `findings_of` would judge it. That's
+// so if cancellations that share equations lead from one of its own to a conflict.
+fn Search.is_off(self) -> Bool {
+  conflicts = @cancellations.filter(each => each.is_conflict())
+  if conflicts.is_empty() { return false }
+  if conflicts.any(each => @has_own(each)) { return true }
 
   var groups = graph.UnionFind()
-  for sum in @sums {
-    for term in sum.terms { _ = groups.union(sum.terms[0].index, term.index) }
+  for each in @cancellations {
+    for term in each.multiples.terms { _ = groups.union(each.first_equation(), term.index) }
   }
 
-  labels = groups.labels(@contradiction + 1)
-  labels[@first_own..@contradiction].has(labels[@contradiction])
+  labels = groups.labels(@equation_count)
+  disputed = Set.of(conflicts.map(each => labels[each.first_equation()]))
+  labels[@first_own..].any(label => disputed.has(label))
 }
 
 // Returns equations that can't all hold, and that end in one of the statement's own. That's
 // `preferred` if it can be.
-fn Ties.one_conflict(edit self, preferred: Size) -> List<Size> {
-  // If the given statements conflict with each other too, no sum may show the statement's conflict
-  // until more equations are taken out.
-  var next = 0
-  loop {
-    conflicts = @sums.filter(sum => @is_own_conflict(sum))
-    if conflicts.min_by(sum => not sum.has(preferred)) is some(sum) {
-      sources = sum.without(@contradiction).terms.map(term => term.index)
-      return sources.sorted_by(source => source == preferred)
-    }
-
-    _ = @spare(next, next + 1)
-    next += 1
+fn Search.one_conflict(edit self, preferred: Size) -> List<Size> {
+  // If the given statements conflict with each other too, no cancellation may show the statement's
+  // conflict until more equations are taken out. It stays off all along, so once each equation has
+  // been tried, those that are left are all needed. Then they're the one cancellation that's left.
+  for equation in 0..@equation_count {
+    if @own_conflict(preferred) is some(sources) { return sources }
+    _ = @spare(equation, equation + 1)
   }
+
+  @own_conflict(preferred) else panic("equations that are all needed make one cancellation")
 }
 
-fn Ties.is_own_conflict(self, sum: Linear) -> Bool {
-  sum.has(@contradiction) and sum.terms.any(term => @first_own <= term.index < @contradiction)
+// The same, but returns none unless one of the cancellations is such a conflict as it stands.
+fn Search.own_conflict(self, preferred: Size) -> List<Size>? {
+  conflicts = @cancellations.filter(each => each.is_conflict() and @has_own(each))
+  best = try conflicts.min_by(each => not each.has(preferred))
+  best.multiples.terms.map(term => term.index).sorted_by(source => source == preferred)
+}
+
+fn Search.has_own(self, cancellation: Cancellation) -> Bool {
+  cancellation.multiples.terms.any(term => term.index >= @first_own)
 }

@@ -3,6 +3,7 @@
 part proofs/solver, proofs/freedom, proofs/disputes
 
 import big { Integer }
+import ./cancellation { Cancellation }
 import ./formula { Formula, millimeter, only_fixed }
 import ./fraction { Fraction }
 import ./linear { Linear, Point, Term, combine, total }
@@ -151,19 +152,16 @@ pub fn solve(equations: [Formula], unknown_count: Size) -> Solution {
   Solution { answers, overlaps }
 }
 
-// Returns a sum for each overlap, which says how many of each equation to add up so that no unknown
-// is left. If they then come to a length, that's one more term, numbered after the last equation.
-// Each sum has an equation that no other has, and all such sums can be made from these.
-pub fn ties_among(equations: [Formula]) -> List<Linear> {
-  var system = System { equations }, ties = List<Linear>()
-  one = Integer.from_int(1)
+// Returns a cancellation for each overlap. Each has an equation that no other has, and every other
+// way to cancel the unknowns can be made by adding these up.
+pub fn cancellations_among(equations: [Formula]) -> List<Cancellation> {
+  var system = System { equations }, found = List<Cancellation>()
   for index in 0..equations.size {
     row = system.reduce(index) else continue
-    length = Linear.variable(equations.size).times(row.sum.coefficient(millimeter))
-    ties.push(combine(one, row.sources, one, length))
+    found.push(Cancellation { multiples: row.sources, leftover: row.sum.coefficient(millimeter) })
   }
 
-  ties
+  found
 }
 
 // Takes in the next equation.

@@ -8,6 +8,11 @@ fn solve_rows(rows: [List<Int>]) -> Solution {
 
 fn small(number: Integer) -> Int { number.to_int() else panic("the samples are small") }
 
+fn amounts_in(cancellation: Cancellation) -> (List<Int>, Int) {
+  multiples = List.filled_by(4, equation => small(cancellation.multiples.coefficient(equation)))
+  (multiples, small(cancellation.leftover))
+}
+
 test "two equations settle two unknowns, and the rest stay free" {
   // a + b = 10, a - b = 3 and d = c + a
   answers = solve_rows([[-10, 1, 1, 0, 0], [-3, 1, -1, 0, 0], [0, 1, 0, 1, -1]]).answers
@@ -26,6 +31,16 @@ test "an overlap says how far off it is" {
     Overlap { equation: 2, sources: [0, 2], gap: Fraction.of(0) },
     Overlap { equation: 3, sources: [0, 3], gap: Fraction.of(1, 2) },
   ]
+}
+
+test "a cancellation says how many of each equation to take, and what's left over" {
+  // a = 4, b = 1, 2a = 8 and a = 3
+  rows: List<List<Int>> = [[-4, 1], [-1, 0, 1], [-8, 2], [-3, 1]]
+  [repeat, conflict] =
+    cancellations_among(rows.map(row => equation_of(row))) else panic("two equations overlap")
+  expect amounts_in(repeat) == ([-2, 0, 1, 0], 0)
+  expect amounts_in(conflict) == ([-1, 0, 0, 1], 1)
+  expect amounts_in(conflict.without(0, repeat)) == ([0, 0, 1, -2], -2)
 }
 
 test "an unknown has a value just when the model settles it" (samples: List<Sample>) {
