@@ -1,15 +1,15 @@
-// Decides which statements each conflict is blamed on. The solver names no equation that it doesn't
-// need, but a chain is quoted whole, and its other equations may do the work of other statements.
-import ./design { Equation }
+// Decides which assertions each conflict is blamed on. The solver names no equation that it doesn't
+// need, but a chain is quoted whole, and its other equations may do the work of other assertions.
+import ./design { Design, Equation }
 import ./outcome { Outcome }
 import ./search { smaller_conflict }
 import ./solver { Overlap, solve }
-import ./suspects { Suspects }
+import ./suspects { Suspects, suspects_in }
 
-// Returns the conflicts to report. Without any one of the other statements that a conflict has
-// sources in, the statement that's off would be in no conflict with the rest.
+// Returns the conflicts to report. Without any one of the other assertions that a conflict has
+// sources in, the assertion that's off would be in no conflict with the rest.
 pub fn narrowed_conflicts(outcome: Outcome) -> List<Overlap> {
-  // Leaving statements out never makes a false alarm, or silences the report.
+  // Leaving assertions out never makes a false alarm, or silences the report.
   claim if every found in outcome.findings.conflicts { found.is_impossible(outcome.equations()) } {
     every conflict in result { conflict.is_impossible(outcome.equations()) }
   }
@@ -19,7 +19,7 @@ pub fn narrowed_conflicts(outcome: Outcome) -> List<Overlap> {
   overlapping = Set.of(outcome.solution.overlaps.map(overlap => overlap.equation))
   var conflicts = List<Overlap>(), seen = Set<List<Size>>()
   for found in outcome.findings.conflicts {
-    conflict = narrowed(found, outcome.design.equations, overlapping) else found
+    conflict = narrowed(found, outcome.design, overlapping) else found
 
     // Two of a chain's conflicts may come down to the same one.
     if seen.add(conflict.sources.sorted()) { conflicts.push(conflict) }
@@ -28,20 +28,21 @@ pub fn narrowed_conflicts(outcome: Outcome) -> List<Overlap> {
   conflicts
 }
 
-// Returns none if the conflict needs all of its statements.
-fn narrowed(conflict: Overlap, equations: [Equation], overlapping: Set<Size>) -> Overlap? {
+// Returns none if the conflict needs all of its assertions.
+fn narrowed(conflict: Overlap, design: Design, overlapping: Set<Size>) -> Overlap? {
   claim if result is some(smaller) {
-    smaller.is_impossible(equations.map(each => each.difference))
+    smaller.is_impossible(design.equations.map(each => each.difference))
   }
 
-  var suspects = suspects_in(conflict, equations)
+  equations = design.equations
+  var suspects = suspects_in(conflict, design)
   if are_plainly_needed(suspects, overlapping) { return none }
 
   suspects.drop_loose_ends(equations)
   conflict_among(try smaller_conflict(suspects, conflict.equation, equations), equations)
 }
 
-// Whether it takes no search to see that each given statement is needed. `overlapping` has each
+// Whether it takes no search to see that each given assertion is needed. `overlapping` has each
 // equation that repeats earlier ones, or conflicts with them.
 fn are_plainly_needed(suspects: Suspects, overlapping: Set<Size>) -> Bool {
   if suspects.given.is_empty() { return true }
@@ -49,29 +50,6 @@ fn are_plainly_needed(suspects: Suspects, overlapping: Set<Size>) -> Bool {
   // The equation that's off is one that overlaps. If it's the only one, each of the others told the
   // solver something new, so they can't stand in for each other.
   suspects.members().count(member => overlapping.has(member)) == 1
-}
-
-// A conflict's sources are in order, and end with the equation that's off.
-fn suspects_in(conflict: Overlap, equations: [Equation]) -> Suspects {
-  var given = statements_with(conflict.sources, equations)
-  own = given.pop() else panic("an equation is among its own sources")
-  Suspects { given, own }
-}
-
-// Returns the equations of each statement that has one of the sources, which are in order.
-fn statements_with(sources: [Size], equations: [Equation]) -> List<List<Size>> {
-  var statements = List<List<Size>>(), end = 0
-  for source in sources {
-    if source < end { continue }
-
-    var start = source
-    while equations[start].is_chained { start -= 1 }
-    end = source + 1
-    while end < equations.size and equations[end].is_chained { end += 1 }
-    statements.push(List.filled_by(end - start, at => start + at))
-  }
-
-  statements
 }
 
 // Has the solver confirm that some equations conflict, and say how far off the last one is.

@@ -16,6 +16,7 @@ pub data Design {
   length_count: Size,
   sheets: List<Sheet>,
   parts: List<Part>,
+  assertions: List<Assertion>,
   equations: List<Equation>,
 }
 
@@ -33,16 +34,31 @@ pub spec fn are_sizes_of(name: Str, variables: [Text], first: Int) -> Bool {
     and every at, axis in axes { variables[first + at] == "{name}.{axis}" }
 }
 
-// `difference` is the left side minus the right. In `a = b = c`, `b = c` is chained to the equation
-// before it. `subject` is the first side, if that's just a name. It always is on a `let`, `sheet`,
-// `part` or `use` line, so it tells that line's statements apart.
-pub data Equation { place: Place, subject: Text?, difference: Formula, is_chained: Bool }
+// A statement that says some lengths are equal, which is the kind that a conflict is blamed on. It
+// has an equation for each `=`, so a chain such as `a = b = c` is one assertion with two equations.
+// `subject` is the first side, if that's just a name. It always is on a `let`, `sheet`, `part` or
+// `use` line, so it tells that line's assertions apart.
+pub data Assertion { place: Place, subject: Text?, first_equation: Size, equation_count: Size }
+
+// `assertion` is an index into the design's, and `difference` is the left side minus the right.
+pub data Equation { assertion: Size, difference: Formula }
+
+pub fn Assertion.equations(self) -> List<Size> {
+  List.filled_by(@equation_count, at => @first_equation + at)
+}
+
+// Whether an assertion's line has others too. Those of one line are always next to each other.
+pub fn Design.shares_line(self, assertion: Size) -> Bool {
+  place = @assertions[assertion].place
+  @assertions.get(assertion - 1)?.place == place or @assertions.get(assertion + 1)?.place == place
+}
 
 type Builder {
   names: Names = Names(),
   length_count: Size = 0,
   sheets: List<Sheet> = [],
   parts: List<Part> = [],
+  assertions: List<Assertion> = [],
   equations: List<Equation> = [],
   copies: Map<Text, Integer> = Map(),  // How many of each scope are built in all.
 }
@@ -75,8 +91,8 @@ pub fn design_of(plan: Plan) -> Design {
     }
   }
 
-  Builder { names, length_count, sheets, parts, equations, .. } = take builder
-  Design { variables: names.variables, length_count, sheets, parts, equations }
+  Builder { names, length_count, sheets, parts, assertions, equations, .. } = take builder
+  Design { variables: names.variables, length_count, sheets, parts, assertions, equations }
 }
 
 fn Builder.declare_all(edit self, statements: [Statement]) {
@@ -170,8 +186,15 @@ fn Builder.equate(edit self, sides: [Expression], place: Place) {
 
   lengths = sides.map(side => @names.length_of(side, place))
   subject: Text? = if sides[0] is :name(name) { name } else { none }
+  assertion = @assertions.size
+  @assertions.push(Assertion {
+    place,
+    subject,
+    first_equation: @equations.size,
+    equation_count: sides.size - 1,
+  })
+
   for at in 1..lengths.size {
-    difference = lengths[at - 1].minus(lengths[at])
-    @equations.push(Equation { place, subject, difference, is_chained: at > 1 })
+    @equations.push(Equation { assertion, difference: lengths[at - 1].minus(lengths[at]) })
   }
 }

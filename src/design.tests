@@ -24,6 +24,14 @@ test "no `=` of a long chain is dropped" {
     == List.filled_by(size - 1, at => Formula.variable(at + 1).minus(Formula.variable(at + 2)))
 }
 
+test "a chain is one assertion, and a line may have several" {
+  design = design_of(parse("let a = 1mm, b = a = 1mm, c\n2 * c = a = b = 1mm"))
+  expect design.assertions.map(assertion => assertion.equations()) == [[0], [1, 2], [3, 4, 5]]
+  expect design.equations.map(equation => equation.assertion) == [0, 1, 1, 2, 2, 2]
+  expect design.assertions.map(assertion => assertion.subject) == ["a", "b", none]
+  expect List.filled_by(3, at => design.shares_line(at)) == [true, true, false]
+}
+
 test "arithmetic is exact, and goes from left to right" {
   expected = Formula.variable(1).times(Fraction.of(1, 12)).minus(Formula.fixed(Fraction.of(127, 5)))
   left = each("a/3/4", "a - a/2 - 5/12 * a", "(0.1 + 0.2) * a * 10 / 36", "-a / -(2 * 6)")

@@ -30,15 +30,15 @@ pub spec fn Status.describes(self, answer: Answer, is_disputed: [Bool]) -> Bool 
 }
 
 // Whether each chain, such as `a = b = c`, is disputed as a whole or not at all.
-pub spec fn keeps_chains_whole(is_disputed: [Bool], is_chained: [Bool]) -> Bool {
-  every at in 1..is_chained.size {
-    if is_chained[at] { is_disputed.get(at) == is_disputed.get(at - 1) }
+pub spec fn keeps_chains_whole(is_disputed: [Bool], assertion_of: [Size]) -> Bool {
+  every at in 1..assertion_of.size {
+    if assertion_of[at] == assertion_of[at - 1] { is_disputed.get(at) == is_disputed.get(at - 1) }
   }
 }
 
-// `is_chained` says for each equation whether it's in a chain with the one before it.
-pub fn findings_of(solution: Solution, is_chained: [Bool]) -> Findings {
-  spec equation_count = is_chained.size
+// `assertion_of` says which assertion each equation is in. A chain's are next to each other.
+pub fn findings_of(solution: Solution, assertion_of: [Size]) -> Findings {
+  spec equation_count = assertion_of.size
   claim result.statuses.size == solution.answers.size and result.is_disputed.size == equation_count
   claim every at, status in result.statuses {
     status.describes(solution.answers[at], result.is_disputed)
@@ -46,13 +46,13 @@ pub fn findings_of(solution: Solution, is_chained: [Bool]) -> Findings {
 
   claim result.conflicts == solution.overlaps.filter(overlap => overlap.gap.top() != 0)
   claim encloses_conflicts(result.is_disputed, solution.overlaps)
-  claim keeps_chains_whole(result.is_disputed, is_chained)
+  claim keeps_chains_whole(result.is_disputed, assertion_of)
   claim if result.conflicts.is_empty()
       and every overlap in solution.overlaps { overlap.is_within(equation_count) } {
     not result.is_disputed.has(true)
   }
 
-  is_disputed = disputed_equations(solution.overlaps, is_chained)
+  is_disputed = disputed_equations(solution.overlaps, assertion_of)
   var statuses = List<Status>()
   for answer in solution.answers { statuses.push(status_of(answer, is_disputed)) }
   conflicts = solution.overlaps.filter(overlap => not overlap.gap.is_zero())
@@ -63,16 +63,16 @@ pub fn findings_of(solution: Solution, is_chained: [Bool]) -> Findings {
 // The solver meets only some of those sets, and which ones depends on the order. The others come
 // from swapping an equation for ones that repeat it, so following the repeats finds them all. A
 // chain also says that its two ends are equal, which repeats all of its equations.
-fn disputed_equations(overlaps: [Overlap], is_chained: [Bool]) -> List<Bool> {
-  claim result.size == is_chained.size
-  claim encloses_conflicts(result, overlaps) and keeps_chains_whole(result, is_chained)
+fn disputed_equations(overlaps: [Overlap], assertion_of: [Size]) -> List<Bool> {
+  claim result.size == assertion_of.size
+  claim encloses_conflicts(result, overlaps) and keeps_chains_whole(result, assertion_of)
   claim if every overlap in overlaps {
-    overlap.gap.top() == 0 and overlap.is_within(is_chained.size)
+    overlap.gap.top() == 0 and overlap.is_within(assertion_of.size)
   } {
     not result.has(true)
   }
 
-  equation_count = is_chained.size
+  equation_count = assertion_of.size
   contradiction = equation_count  // This is one more member, which every conflict is joined to.
   var groups = graph.UnionFind()
   spec is_calm = every overlap in overlaps {
@@ -99,12 +99,12 @@ fn disputed_equations(overlaps: [Overlap], is_chained: [Bool]) -> List<Bool> {
     invariant every overlap in overlaps { is_joined(groups, overlap, contradiction) }
     invariant if is_calm { is_alone(groups, contradiction) }
     invariant every done in 1..at {
-      if is_chained[done] {
+      if assertion_of[done] == assertion_of[done - 1] {
         groups.smallest_in_set(done) == groups.smallest_in_set(done - 1)
       }
     }
 
-    if is_chained[at] { _ = groups.union(at - 1, at) }
+    if assertion_of[at] == assertion_of[at - 1] { _ = groups.union(at - 1, at) }
   }
 
   labels = groups.labels(equation_count + 1)

@@ -3,8 +3,10 @@ import ./equations { equation_of }
 import ./matrices { FewSamples, Sample, disputed, unknown_count }
 import ./solver { solve }
 
+// Each row is an assertion of its own, so there are no chains.
 fn findings_for(rows: [List<Int>]) -> Findings {
-  findings_of(solve(rows.map(row => equation_of(row)), unknown_count), rows.map(_ => false))
+  solution = solve(rows.map(row => equation_of(row)), unknown_count)
+  findings_of(solution, List.filled_by(rows.size, at => at))
 }
 
 test "each kind of status" {

@@ -88,7 +88,7 @@ pub fn work_out(plan: Plan) -> Outcome {
   claim if succeeds {
     keeps_chains_whole(
       result.findings.is_disputed,
-      result.design.equations.map(each => each.is_chained),
+      result.design.equations.map(each => each.assertion),
     )
   }
 
@@ -122,7 +122,7 @@ pub fn work_out(plan: Plan) -> Outcome {
   design = design_of(plan)
   equations = design.equations.map(equation => equation.difference)
   solution = solve(equations, design.variables.size - 1)
-  findings = findings_of(solution, design.equations.map(equation => equation.is_chained))
+  findings = findings_of(solution, design.equations.map(equation => equation.assertion))
   cuts = cuts_of(design.parts, findings)
   outcome = Outcome { design, solution, findings, cuts }
   prove every variable, status in outcome.findings.statuses {

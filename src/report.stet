@@ -1,6 +1,7 @@
 // Writes what the user reads about a plan. Nothing here uses a port.
 import unicode
 import ./blame { narrowed_conflicts }
+import ./design { Assertion }
 import ./formula { Formula }
 import ./fraction { Fraction }
 import ./grouping { grouped, quantity }
@@ -9,7 +10,6 @@ import ./outcome { Cut, Outcome, sizes_of, work_out }
 import ./packing { Strip }
 import ./parser { parse }
 import ./rounding { Rounding }
-import ./solver { Solution }
 import ./syntax { Place, Plan, axes }
 
 pub data Report { text: Text, is_finished: Bool }
@@ -39,38 +39,36 @@ pub fn report_on(text: Str, show_steps: Bool = false, group_parts: Bool = false)
   }
 }
 
-// Says what each statement settled when it was met. A length is settled by the last of its sources.
+// Says what each line settled when it was met.
 fn Writer.steps(self) -> Text {
-  solution = @outcome.solution
-  var events = Map<Text, List<Text>>()
-  for equation in 0..@outcome.design.equations.size { events[@quote(equation)] = [] }
+  design = @outcome.design
+  var events = Map<Place, List<Text>>()
+  for assertion in design.assertions { events[assertion.place] = [] }
 
-  for variable in 1..=@outcome.design.length_count {
+  for variable in 1..=design.length_count {
     :known(length) = @outcome.findings.statuses[variable] else continue
-    event = "{@outcome.design.variables[variable]} = {@plan.tape.exact_text(length)}"
-    events[@quote(last_source(solution, variable, 1))].push(event)
+    event = "{design.variables[variable]} = {@plan.tape.exact_text(length)}"
+    events[@settled_at(variable, 1)].push(event)
   }
 
   for cut in @outcome.cuts {
-    part = cut.part
-    events[@quote(last_source(solution, part.first_variable, axes.size))].push(
-      "{part.name} can be cut"
-    )
+    events[@settled_at(cut.part.first_variable, axes.size)].push("{cut.part.name} can be cut")
   }
 
   var rows = List<List<Text>>()
-  for statement, settled in events {
-    rows.push([statement])
+  for place, settled in events {
+    rows.push([@line_text(place)])
     for event in settled { rows.push(["  so {event}"]) }
   }
 
   section("Steps", rows)
 }
 
-// Returns the last equation that some known variables rest on.
-fn last_source(solution: Solution, first_variable: Size, count: Size) -> Size {
-  answers = solution.answers[first_variable..first_variable + count]
-  answers.flat_map(answer => answer.sources).max() else panic("a known length has a source")
+// Returns the place of the last equation that some known variables rest on.
+fn Writer.settled_at(self, first_variable: Size, count: Size) -> Place {
+  answers = @outcome.solution.answers[first_variable..first_variable + count]
+  last = answers.flat_map(answer => answer.sources).max() else panic("a known length has a source")
+  @outcome.design.assertions[@outcome.design.equations[last].assertion].place
 }
 
 fn Writer.cut_list(edit self, group_parts: Bool) -> Text {
@@ -243,57 +241,67 @@ fn multiple_text(times: Fraction, name: Str) -> Text {
   if times.is_whole() { product } else { "{product} / {times.denominator}" }
 }
 
-// Lists each statement that was set aside, with the earlier ones that it contradicts.
+// Lists each assertion that was set aside, with the earlier ones that it contradicts.
 fn Writer.conflicts(self) -> Text {
   quotes = @disputed_quotes()
-  var rows = List<List<Text>>(), named = Set<Text>()
+  var rows = List<List<Text>>(), named = Set<Size>()
   for conflict in narrowed_conflicts(@outcome) {
-    statement = quotes[conflict.equation]
-    sources = Set.of(conflict.sources.map(source => copy quotes[source])).keys()
-    others = sources.filter(source => source != statement)
+    off = quotes[conflict.equation]
+    _ = named.add(off.assertion)
+    given = distinct(conflict.sources.map(source => copy quotes[source]))
+      .filter(quote => quote.assertion != off.assertion)
+    named.extend(given.map(quote => quote.assertion))
+
     gap = @plan.tape.exact_text(conflict.gap.abs())
-    rows.push([statement])
-    rows.push([if others.is_empty() { "  is off by {gap}" } else { "  is off by {gap}, given" }])
-    for other in others { rows.push(["    {other}"]) }
-    named.extend(sources)
+    rows.push([off.text])
+    rows.push([if given.is_empty() { "  is off by {gap}" } else { "  is off by {gap}, given" }])
+    for quote in given { rows.push(["    {quote.text}"]) }
   }
 
-  unnamed = Set.of(quotes.values().filter(quote => not named.has(quote)))
+  unnamed = distinct(quotes.values()).filter(quote => not named.has(quote.assertion))
   if not unnamed.is_empty() {
     rows.push(["These lead to the same conflicts by another way"])
   }
 
-  for statement in unnamed { rows.push(["    {statement}"]) }
+  for quote in unnamed { rows.push(["    {quote.text}"]) }
   section("Conflicts", rows)
 }
 
-// Quotes each equation that's in dispute. If its line has other statements, which may be sound, the
-// quote says which one is meant.
-fn Writer.disputed_quotes(self) -> Map<Size, Text> {
-  var statement_counts = Map<Place, Int>(), quotes = Map<Size, Text>()
-  for equation in @outcome.design.equations {
-    if not equation.is_chained { statement_counts.increment(equation.place) }
-  }
+// How the report names one of the design's assertions.
+data Quote { assertion: Size, text: Text }
 
+// Keeps one quote of each assertion. A chain's equations are always next to each other.
+fn distinct(take quotes: List<Quote>) -> List<Quote> {
+  quotes.dedup_by(quote => quote.assertion)
+  quotes
+}
+
+// Has a quote for each equation that's in dispute, since each `=` of a chain may be a conflict.
+// Making them all before any is narrowed, which is slow, stops a report that's too large at once.
+fn Writer.disputed_quotes(self) -> Map<Size, Quote> {
+  var quotes = Map<Size, Quote>()
   for at, equation in @outcome.design.equations {
-    if not @outcome.findings.is_disputed[at] { continue }
-    quotes[at] = @quote(at, name_subject: statement_counts[equation.place] > 1)
+    if @outcome.findings.is_disputed[at] { quotes[at] = @quote_of(equation.assertion) }
   }
 
   quotes
 }
 
-// Returns the line that an equation came from.
-fn Writer.quote(self, at: Size, name_subject: Bool = false) -> Text {
-  equation = @outcome.design.equations[at]
-  place = equation.place
-  var label = "line {place.line}"
-  if not place.scope.is_empty() { label.add(", in {place.scope}") }
-  if name_subject {
-    label.add(", for {equation.subject else panic("statements that share a line have subjects")}")
+// If the line has other assertions, which may be sound, the quote says which one is meant.
+fn Writer.quote_of(self, assertion: Size) -> Quote {
+  Assertion { place, subject, .. } = @outcome.design.assertions[assertion]
+  if not @outcome.design.shares_line(assertion) {
+    return Quote { assertion, text: @line_text(place) }
   }
 
-  "{label}: {@plan.lines[place.line - 1]}"
+  name = subject else panic("assertions that share a line have subjects")
+  Quote { assertion, text: @line_text(place, ", for {name}") }
+}
+
+// Returns a line of the plan, after a label that ends with `detail`.
+fn Writer.line_text(self, place: Place, detail: Str = "") -> Text {
+  scope = if place.scope.is_empty() { "" } else { ", in {place.scope}" }
+  "line {place.line}{scope}{detail}: {@plan.lines[place.line - 1]}"
 }
 
 // A section with no rows is left out.

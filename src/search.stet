@@ -1,4 +1,4 @@
-// Searches a conflict's suspects for statements that it can do without.
+// Searches a conflict's suspects for assertions that it can do without.
 import graph
 import ./cancellation { Cancellation }
 import ./design { Equation }
@@ -7,10 +7,10 @@ import ./suspects { Suspects }
 
 // How the suspects' equations depend on each other. Taking one out of the cancellations costs much
 // less than solving the rest again. Here they're numbered by their place among the suspects'
-// members, so those from `first_own` on belong to the statement that's off.
+// members, so those from `first_own` on belong to the assertion that's off.
 type Search { cancellations: List<Frozen<Cancellation>>, first_own: Size, equation_count: Size }
 
-// Returns equations that still can't all hold, once each given statement that isn't needed is left
+// Returns equations that still can't all hold, once each given assertion that isn't needed is left
 // out, or none if they're all needed. The last is the one that's off, which is `off` if it can be.
 pub fn smaller_conflict(suspects: Suspects, off: Size, equations: [Equation]) -> List<Size>? {
   members = suspects.members()
@@ -21,24 +21,24 @@ pub fn smaller_conflict(suspects: Suspects, off: Size, equations: [Equation]) ->
     equation_count: members.size,
   }
 
-  if not search.spare_statements(suspects.given) { return none }
+  if not search.spare_assertions(suspects.given) { return none }
 
   preferred = members.find(off) else panic("an equation is among its own sources")
   search.one_conflict(preferred).map(at => members[at])
 }
 
-// Tries to take out each of the given statements in turn, and returns whether any stayed out.
-fn Search.spare_statements(edit self, given: [List<Size>]) -> Bool {
+// Tries to take out each of the given assertions in turn, and returns whether any stayed out.
+fn Search.spare_assertions(edit self, given: [List<Size>]) -> Bool {
   var start = 0, is_any_spared = false
-  for statement in given {
-    if @spare(start, start + statement.size) { is_any_spared = true }
-    start += statement.size
+  for assertion in given {
+    if @spare(start, start + assertion.size) { is_any_spared = true }
+    start += assertion.size
   }
 
   is_any_spared
 }
 
-// Takes out the equations from `start` to `end`, unless the statement would no longer be off.
+// Takes out the equations from `start` to `end`, unless the assertion would no longer be off.
 fn Search.spare(edit self, start: Size, end: Size) -> Bool {
   var rest = self
   for equation in start..end { rest.remove(equation) }
@@ -61,7 +61,7 @@ fn Search.remove(edit self, equation: Size) {
   }
 }
 
-// Whether the statement has an equation that's in dispute, as `findings_of` would judge it. That's
+// Whether the assertion has an equation that's in dispute, as `findings_of` would judge it. That's
 // so if cancellations that share equations lead from one of its own to a conflict.
 fn Search.is_off(self) -> Bool {
   conflicts = @cancellations.filter(each => each.is_conflict())
@@ -78,10 +78,10 @@ fn Search.is_off(self) -> Bool {
   labels[@first_own..].any(label => disputed.has(label))
 }
 
-// Returns equations that can't all hold, and that end in one of the statement's own. That's
+// Returns equations that can't all hold, and that end in one of the assertion's own. That's
 // `preferred` if it can be.
 fn Search.one_conflict(edit self, preferred: Size) -> List<Size> {
-  // If the given statements conflict with each other too, no cancellation may show the statement's
+  // If the given assertions conflict with each other too, no cancellation may show the assertion's
   // conflict until more equations are taken out. It stays off all along, so once each equation has
   // been tried, those that are left are all needed. Then they're the one cancellation that's left.
   for equation in 0..@equation_count {

@@ -1,18 +1,29 @@
-// The statements that a conflict might be blamed on.
-import ./design { Equation }
+// The assertions that a conflict might be blamed on.
+import ./design { Design, Equation }
 import ./formula { millimeter }
+import ./solver { Overlap }
 
-// `own` has the equations of the statement that's off, and `given` those of each earlier one.
+// `own` has the equations of the assertion that's off, and `given` those of each earlier one.
 pub data Suspects { given: List<List<Size>>, own: List<Size> }
 
 // The equations that an unknown is in. When just one is left, the total of their numbers says
 // which, so there's no need for a list.
 data Holders { count: Int = 0, total: Int = 0 }
 
-// Returns all of the equations in order, so the statement's own come last.
+pub fn suspects_in(conflict: Overlap, design: Design) -> Suspects {
+  // The sources are in order, and end with the equation that's off.
+  var assertions = conflict.sources.map(source => design.equations[source].assertion)
+  assertions.dedup()
+
+  var given = assertions.map(at => design.assertions[at].equations())
+  own = given.pop() else panic("an equation is among its own sources")
+  Suspects { given, own }
+}
+
+// Returns all of the equations in order, so the assertion's own come last.
 pub fn Suspects.members(self) -> List<Size> {
   var members = List<Size>()
-  for statement in @given { members.extend(statement) }
+  for assertion in @given { members.extend(assertion) }
   members.extend(@own)
   members
 }
@@ -21,7 +32,7 @@ pub fn Suspects.members(self) -> List<Size> {
 // this, a chain of 2,000 lengths that all differ takes half a minute.
 pub fn Suspects.drop_loose_ends(edit self, equations: [Equation]) {
   loose = loose_ends(@members(), equations)
-  for edit statement in @given { statement.retain(member => not loose.has(member)) }
+  for edit assertion in @given { assertion.retain(member => not loose.has(member)) }
   @own.retain(member => not loose.has(member))
 }
 

@@ -11,7 +11,8 @@ pub data Plan {
 
 pub data Assembly { line: Int, parameters: List<Text>, statements: List<Statement> = [] }
 
-// One line may make several of these. `let a = 1in` is a declaration and an equation.
+// One line may make several of these. `let a = 1in` is a declaration and an equation. One that
+// equates lengths becomes an Assertion in the design, and only those are blamed for conflicts.
 pub data Statement { place: Place, kind: Kind }
 
 // `scope` names a use of an assembly, such as `chest.top`. It's empty outside any.
