@@ -5,7 +5,7 @@ import big { Integer }
 import ./assemblies { expanded }
 import ./formula { Formula }
 import ./names { Names }
-import ./syntax { Expression, Place, Plan, Statement, axes, sheet_lengths }
+import ./syntax { Axis, Expression, Place, Plan, SheetLength, Statement }
 
 // `variables` has the names of the solver's variables: the millimeter, the lengths that were
 // declared with `let` or `sheet`, the parts' sizes, the arguments that are in rings, and the
@@ -20,18 +20,26 @@ pub data Design {
   equations: List<Equation>,
 }
 
-// Its lengths are the variables from `first_variable` on, one for each of `sheet_lengths`.
+// Its lengths are the variables from `first_variable` on, one for each SheetLength.
 pub data Sheet { name: Text, first_variable: Size }
 
-// Its sizes are the variables from `first_variable` on, one for each axis. If it comes from a
+// Its sizes are the variables from `first_variable` on, one for each Axis. If it comes from a
 // sheet, `sheet` is an index into the design's.
 pub data Part { name: Text, line: Int, count: Integer, first_variable: Size, sheet: Size? }
+
+pub fn Sheet.variable(self, which: SheetLength) -> Int { @first_variable + Int(which) }
+pub fn Part.variable(self, axis: Axis) -> Int { @first_variable + Int(axis) }
 
 // Whether the variables from `first` on have a part's name, as in `side.width`.
 pub spec fn are_sizes_of(name: Str, variables: [Text], first: Int) -> Bool {
   0 < first
-    and first + axes.size <= variables.size
-    and every at, axis in axes { variables[first + at] == "{name}.{axis}" }
+    and first + Axis.all.size <= variables.size
+    and every at, axis in Axis.all { variables[first + at] == "{name}.{axis.name}" }
+}
+
+// Whether each of a sheet's variables has the name that it should, as in `birch.kerf`.
+pub spec fn Sheet.is_named_in(self, variables: [Text]) -> Bool {
+  every which: SheetLength { variables.get(@variable(which)) == "{@name}.{which.name}" }
 }
 
 // A statement that says some lengths are equal, which is the kind that a conflict is blamed on. It
@@ -72,6 +80,10 @@ pub fn design_of(plan: Plan) -> Design {
   }
 
   claim if succeeds {
+    every sheet in result.sheets { sheet.is_named_in(result.variables) }
+  }
+
+  claim if succeeds {
     every i in 1..result.variables.size {
       every j in 1..i { result.variables[i] != result.variables[j] }
     }
@@ -84,6 +96,7 @@ pub fn design_of(plan: Plan) -> Design {
   for at, statement in statements {
     // Parts are added in the order that their sizes were declared in, so each finds its own.
     invariant builder.has_sizes(statements, statements.size)
+    invariant builder.has_sheet_lengths()
     invariant builder.parts.size == part_count(statements[..at])
 
     builder.carry_out(statement) catch TooDeep {} {
@@ -97,6 +110,7 @@ pub fn design_of(plan: Plan) -> Design {
 
 fn Builder.declare_all(edit self, statements: [Statement]) {
   claim if succeeds { @has_sizes(statements, statements.size) }
+  claim if succeeds and (old self).has_sheet_lengths() { @has_sheet_lengths() }
 
   top_level_first = statements.sorted_by(statement => not statement.place.scope.is_empty())
   for statement in top_level_first { @declare(statement) }
@@ -116,11 +130,11 @@ fn declare_sizes(edit names: Names, part: Str, place: Place) {
   spec before = old names.variables
   claim if succeeds {
     before.is_prefix_of(names.variables)
-      and names.variables.size == before.size + axes.size
+      and names.variables.size == before.size + Axis.all.size
       and are_sizes_of(place.qualify(part), names.variables, before.size)
   }
 
-  for axis in axes { names.declare_unknown("{part}.{axis}", place) }
+  for axis in Axis.all { names.declare_unknown("{part}.{axis.name}", place) }
 }
 
 fn Builder.declare(edit self, statement: Statement) {
@@ -137,9 +151,11 @@ fn Builder.declare(edit self, statement: Statement) {
 }
 
 fn Builder.declare_sheet(edit self, name: Str, place: Place) {
+  claim if succeeds and (old self).has_sheet_lengths() { @has_sheet_lengths() }
+
   @names.declare(name, place, :sheet(@sheets.size))
-  @sheets.push(Sheet { name, first_variable: @names.variables.size })
-  for length in sheet_lengths { @names.declare_unknown("{name}.{length}", place) }
+  @sheets.push(Sheet { name: place.qualify(name), first_variable: @names.variables.size })
+  for which in SheetLength.all { @names.declare_unknown("{name}.{which.name}", place) }
 }
 
 fn Builder.carry_out(edit self, statement: Statement) {
@@ -150,7 +166,7 @@ fn Builder.carry_out(edit self, statement: Statement) {
         and (old @parts).is_prefix_of(@parts)
         and @parts[@parts.size - 1].name == statement.place.qualify(name)
         and @parts[@parts.size - 1].first_variable
-          == 1 + @length_count + axes.size * (old @parts).size
+          == 1 + @length_count + Axis.all.size * (old @parts).size
     } else {
       @parts == old @parts
     }
@@ -177,7 +193,7 @@ fn Builder.total_count(edit self, count: Expression, place: Place) -> Integer {
 }
 
 fn Builder.add_part(edit self, name: Str, place: Place, take count: Integer, sheet: Size?) {
-  first_variable = 1 + @length_count + axes.size * @parts.size
+  first_variable = 1 + @length_count + Axis.all.size * @parts.size
   @parts.push(Part { name: place.qualify(name), line: place.line, count, first_variable, sheet })
 }
 

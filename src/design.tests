@@ -375,6 +375,7 @@ test "a sheet declares its four lengths, just as a `let` line would" {
     == ["mm", "a", "oak.length", "oak.width", "oak.thickness", "oak.kerf", "b"]
   expect design.length_count == 6
   expect design.sheets == [Sheet { name: "oak", first_variable: 2 }]
+  expect SheetLength.all.map(which => design.sheets[0].variable(which)) == [2, 3, 4, 5]
   expect design.equations.map(equation => equation.difference)
     == differences("let a, l = 2 * a, w, t = 18mm, k = 0, b")
 }

@@ -4,25 +4,26 @@ import ./fraction { Fraction }
 import ./outcome { Cut }
 import ./tape { Tape }
 
-// What parts have to agree on to be cut alike. The readings stay in the order of the axes, because
-// of the grain. The thickness is exact, since boards that read the same can be different stock.
-data Setup { readings: List<Fraction>, thickness: Fraction?, sheet: Size? }
+// What parts have to agree on to be cut alike. Length and width are kept apart, because of the
+// grain. The thickness is exact, since boards that read the same can be different stock.
+data Setup { length_reading: Fraction, width_reading: Fraction, thickness: Fraction, sheet: Size? }
 
 fn setup_for(cut: Cut, tape: Tape) -> Setup {
   Setup {
-    readings: cut.blank.sizes.map(size => tape.reading(size)),
-    thickness: cut.blank.sizes.get(2),
+    length_reading: tape.reading(cut.blank.length),
+    width_reading: tape.reading(cut.blank.width),
+    thickness: cut.blank.thickness,
     sheet: cut.part.sheet,
   }
 }
 
-// Whether two parts read the same on the tape, axis by axis, are exactly as thick as each other,
-// and come from the same sheet or none.
+// Whether two parts' lengths and widths read the same on the tape, and they're exactly as thick as
+// each other, and come from the same sheet or none.
 pub spec fn are_alike(a: Cut, b: Cut, tape: Tape) -> Bool {
   a.part.sheet == b.part.sheet
-    and a.blank.sizes.get(2) == b.blank.sizes.get(2)
-    and a.blank.sizes.map(size => tape.reading(size))
-      == b.blank.sizes.map(size => tape.reading(size))
+    and a.blank.thickness == b.blank.thickness
+    and tape.reading(a.blank.length) == tape.reading(b.blank.length)
+    and tape.reading(a.blank.width) == tape.reading(b.blank.width)
 }
 
 // Returns the parts in each row. A row stands where its first part would, and keeps their order.
@@ -46,18 +47,31 @@ pub fn grouped(cuts: [Cut], tape: Tape) -> List<List<Cut>> {
   // A saw doesn't change a board's thickness, so a row never mixes two.
   claim every row in result {
     every a in row {
-      every b in row { a.blank.sizes.get(2) == b.blank.sizes.get(2) }
+      every b in row { a.blank.thickness == b.blank.thickness }
     }
   }
 
-  groups = cuts.group_by(cut => setup_for(cut, tape))
+  var groups = Map<Setup, List<Cut>>()
+  for at, next in cuts {
+    invariant every cut: Cut {
+      groups.values().sum(row => row.count(each => each == cut))
+        == cuts[..at].count(each => each == cut)
+    }
+
+    invariant every setup, row in groups {
+      not row.is_empty() and every cut in row { setup == setup_for(cut, tape) }
+    }
+
+    groups.get_or_insert(setup_for(next, tape), []).push(next)
+  }
 
   // Each row's key describes all of its parts, and no two rows have the same key.
   prove every setup, row in groups {
     every cut in row {
       setup.sheet == cut.part.sheet
-        and setup.thickness == cut.blank.sizes.get(2)
-        and setup.readings == cut.blank.sizes.map(size => tape.reading(size))
+        and setup.thickness == cut.blank.thickness
+        and setup.length_reading == tape.reading(cut.blank.length)
+        and setup.width_reading == tape.reading(cut.blank.width)
     }
   }
 

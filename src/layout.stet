@@ -3,15 +3,15 @@ import ./blank { Blank }
 import ./design { Design, Part, Sheet }
 import ./findings { Findings, Status }
 import ./fraction { Fraction }
-import ./outcome { can_be_cut, sizes_of }
+import ./outcome { can_be_cut }
 import ./packing { Piece, Rectangle, Stock, Strip, can_be_sawn, count_in, pack }
-import ./syntax { Mistake, sheet_lengths }
+import ./syntax { Mistake, SheetLength }
 import ./tape { Tape }
 
 const max_pieces = 10_000
 
-// Why a part isn't laid out. `check` has one of its sheet's lengths, such as "kerf".
-pub type Reason = not_on_cut_list | check(length: Text) | too_large
+// Why a part isn't laid out. `check` has the length of its sheet that can't be used.
+pub type Reason = not_on_cut_list | check(SheetLength) | too_large
 
 pub data LeftOff { part: Part, sheet: Size, reason: Reason }
 
@@ -20,9 +20,9 @@ pub data Layout { strips: List<List<Strip>>, left_off: List<LeftOff> }
 
 // Is none unless the sheet's length, width and kerf are known, and in range.
 pub spec fn known_stock(sheet: Sheet, statuses: [Status]) -> Stock? {
-  some(:known(length)) = statuses.get(sheet.first_variable) else return none
-  some(:known(width)) = statuses.get(sheet.first_variable + 1) else return none
-  some(:known(kerf)) = statuses.get(sheet.first_variable + 3) else return none
+  some(:known(length)) = statuses.get(sheet.variable(:length)) else return none
+  some(:known(width)) = statuses.get(sheet.variable(:width)) else return none
+  some(:known(kerf)) = statuses.get(sheet.variable(:kerf)) else return none
   if length.top() <= 0 or width.top() <= 0 or kerf.top() < 0 { return none }
   Stock { size: Rectangle { length, width }, kerf }
 }
@@ -31,8 +31,8 @@ pub spec fn known_stock(sheet: Sheet, statuses: [Status]) -> Stock? {
 pub spec fn can_be_laid_out(part: Part, sheet: Sheet, statuses: [Status]) -> Bool {
   can_be_cut(part, statuses)
     and known_stock(sheet, statuses) is some(stock)
-    and statuses.get(part.first_variable) is some(:known(length))
-    and statuses.get(part.first_variable + 1) is some(:known(width))
+    and statuses.get(part.variable(:length)) is some(:known(length))
+    and statuses.get(part.variable(:width)) is some(:known(width))
     and length.is_at_most(stock.size.length)
     and width.is_at_most(stock.size.width)
 }
@@ -41,8 +41,8 @@ pub spec fn can_be_laid_out(part: Part, sheet: Sheet, statuses: [Status]) -> Boo
 pub spec fn is_piece_of(piece: Piece, part: Part, statuses: [Status]) -> Bool {
   can_be_cut(part, statuses)
     and piece.name == part.name
-    and statuses.get(part.first_variable) == :known(piece.size.length)
-    and statuses.get(part.first_variable + 1) == :known(piece.size.width)
+    and statuses.get(part.variable(:length)) == :known(piece.size.length)
+    and statuses.get(part.variable(:width)) == :known(piece.size.width)
 }
 
 pub spec fn has_room_on(piece: Piece, sheet: Sheet, statuses: [Status], tape: Tape) -> Bool {
@@ -163,8 +163,8 @@ fn piece_of(part: Part, sheet: Sheet, findings: Findings, tape: Tape) -> Piece {
       and has_room_on(result, sheet, findings.statuses, tape)
   }
 
-  blank = Blank.of(sizes_of(part, findings)) else fail Reason.not_on_cut_list
-  size = Rectangle { length: blank.sizes[0], width: blank.sizes[1] }
+  blank = Blank.of(part, findings.statuses) else fail Reason.not_on_cut_list
+  size = Rectangle { length: blank.length, width: blank.width }
   stock_of(sheet, findings).piece(part.name, size, tape) else fail Reason.too_large
 }
 
@@ -189,17 +189,14 @@ fn stock_of(sheet: Sheet, findings: Findings) -> Stock {
   claim succeeds == (known_stock(sheet, findings.statuses) is not none)
   claim if succeeds { known_stock(sheet, findings.statuses) == result }
 
-  [length, width, _, kerf] = findings.statuses[
-    sheet.first_variable..sheet.first_variable + sheet_lengths.size
-  ] else panic("a sheet has four lengths")
-  size = Rectangle { length: usable(length, "length"), width: usable(width, "width") }
-  Stock { size, kerf: usable(kerf, "kerf", may_be_zero: true) }
+  length = usable(sheet, :length, findings)
+  width = usable(sheet, :width, findings)
+  Stock { size: Rectangle { length, width }, kerf: usable(sheet, :kerf, findings) }
 }
 
-fn usable(status: Status, name: Str, may_be_zero: Bool = false) -> Fraction {
-  if status is :known(length) and (length.sign() > 0 or (may_be_zero and length.is_zero())) {
-    return length
-  }
-
-  fail Reason.check(name)
+// Only a kerf may be zero.
+fn usable(sheet: Sheet, which: SheetLength, findings: Findings) -> Fraction {
+  :known(length) = findings.statuses[sheet.variable(which)] else fail Reason.check(which)
+  if length.sign() > 0 or (which == :kerf and length.is_zero()) { return length }
+  fail Reason.check(which)
 }

@@ -32,22 +32,23 @@ test "a part is laid out on its own sheet, once for each that's on the cut list"
 }
 
 test "a sheet's length, width and kerf have to be known, undisputed and in range" {
-  name = each("length", "width", "kerf")
+  (name, which) =
+    each(("length", SheetLength.length), ("width", SheetLength.width), ("kerf", SheetLength.kerf))
   others = ["length", "width", "kerf"].filter(each => each != name).map(each => "oak.{each} = 1m")
   start = "sheet oak: ? by ? by 18mm, kerf ?\npart a: 1m by 1m from oak\n{others.join("\n")}"
   unusable = each("", "let x = oak.{name}", "oak.{name} = 1m = 2m", "oak.{name} = -0.001mm")
-  expect reasons("{start}\n{unusable}") == [:check(name)]
+  expect reasons("{start}\n{unusable}") == [:check(which)]
   expect piece_counts("{start}\n{unusable}") == [0]
-  expect reasons("{start}\noak.{name} = 0") == if name == "kerf" { [] } else { [:check(name)] }
+  expect reasons("{start}\noak.{name} = 0") == if name == "kerf" { [] } else { [:check(which)] }
 }
 
 test "the first reason that applies is given" {
   (sheet, reason) = each(
     ("? by ? by ?, kerf ?", Reason.not_on_cut_list),
     ("1m by 1m by 0, kerf 0", Reason.not_on_cut_list),
-    ("? by ? by 18mm, kerf ?", Reason.check("length")),
-    ("1m by ? by 18mm, kerf ?", Reason.check("width")),
-    ("1m by 1m by 18mm, kerf ?", Reason.check("kerf")),
+    ("? by ? by 18mm, kerf ?", Reason.check(:length)),
+    ("1m by ? by 18mm, kerf ?", Reason.check(:width)),
+    ("1m by 1m by 18mm, kerf ?", Reason.check(:kerf)),
     ("1m by 1m by 18mm, kerf 0", Reason.too_large),
   )
   expect reasons("sheet oak: {sheet}\npart a: 2m by 2m from oak") == [reason]

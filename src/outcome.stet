@@ -11,7 +11,7 @@ import ./solver {
   Answer, Solution, adds_the_rest, all_hold, is_leeway, rest_conflict_with_nothing, solve,
   sources_hold,
 }
-import ./syntax { Plan, axes }
+import ./syntax { Axis, Plan }
 
 // A part that's on the cut list.
 pub data Cut { part: Part, blank: Blank }
@@ -53,16 +53,18 @@ pub spec fn Outcome.bears_out(self, variable: Int, status: Status) -> Bool {
 
 // Whether each size to cut is above zero, and is what those equations make that size of that part.
 pub spec fn Outcome.bears_out_cut(self, cut: Cut) -> Bool {
-  are_sizes_of(cut.part.name, @design.variables, cut.part.first_variable)
-    and cut.blank.sizes.size == axes.size
-    and every at, size in cut.blank.sizes {
-      size.top() > 0 and @bears_out(cut.part.first_variable + at, :known(size))
-    }
+  are_sizes_of(cut.part.name, @design.variables, cut.part.first_variable) and every axis: Axis {
+    variable = cut.part.variable(axis)
+    size = cut.blank.size(axis)
+    @design.variables[variable] == "{cut.part.name}.{axis.name}"
+      and size.top() > 0
+      and @bears_out(variable, :known(size))
+  }
 }
 
 pub spec fn can_be_cut(part: Part, statuses: [Status]) -> Bool {
-  every at in 0..axes.size {
-    statuses.get(part.first_variable + at) is some(:known(size)) and size.top() > 0
+  every axis: Axis {
+    statuses.get(part.variable(axis)) is some(:known(size)) and size.top() > 0
   }
 }
 
@@ -145,24 +147,18 @@ pub fn work_out(plan: Plan) -> Outcome {
 fn cuts_of(parts: [Part], findings: Findings) -> List<Cut> {
   claim result.map(cut => cut.part) == parts.filter(part => can_be_cut(part, findings.statuses))
   claim every cut in result {
-    parts.has(cut.part)
-      and cut.blank.sizes.size == axes.size
-      and every at, size in cut.blank.sizes {
-        findings.statuses.get(cut.part.first_variable + at) == :known(size)
-      }
+    parts.has(cut.part) and every axis: Axis {
+      findings.statuses.get(cut.part.variable(axis)) == :known(cut.blank.size(axis))
+    }
   }
 
   var cuts = List<Cut>()
   for part in parts {
-    blank = Blank.of(sizes_of(part, findings)) else continue
+    blank = Blank.of(part, findings.statuses) else continue
     cuts.push(Cut { part, blank })
   }
 
   cuts
-}
-
-pub fn sizes_of(part: Part, findings: Findings) -> [Status] {
-  findings.statuses[part.first_variable..part.first_variable + axes.size]
 }
 
 // Returns each of the lengths that the report lists whose value is below zero, with its variable.
@@ -223,6 +219,8 @@ pub spec fn Outcome.allows_cuts(self, other: Point, point: Point) -> Bool {
       equation.sum.at(point) != 0 or equation.sum.at(other) == 0
     })
     and every cut in @cuts {
-      every at, size in cut.blank.sizes { has_length(other, cut.part.first_variable + at, size) }
+      every axis: Axis {
+        has_length(other, cut.part.variable(axis), cut.blank.size(axis))
+      }
     }
 }

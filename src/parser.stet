@@ -2,7 +2,7 @@
 import ./fraction { Fraction }
 import ./line_reader { LineReader }
 import ./syntax {
-  Assembly, Expression, Kind, Mistake, Place, Plan, Statement, Use, axes, sheet_lengths,
+  Assembly, Axis, Expression, Kind, Mistake, Place, Plan, SheetLength, Statement, Use,
 }
 import ./tape { Tape }
 
@@ -115,7 +115,14 @@ fn Parser.read_sheet(edit self, edit reader: LineReader) {
   kerf = read_size(edit reader)
 
   @add(reader.line_number, :sheet(name))
-  @add_sizes(reader.line_number, name, sheet_lengths, [length, width, thickness, kerf])
+  for which in SheetLength.all {
+    @add_size(reader.line_number, "{name}.{which.name}", match which {
+      :length => length
+      :width => width
+      :thickness => thickness
+      :kerf => kerf
+    })
+  }
 }
 
 // part side: 2 of height by ? by ply
@@ -134,7 +141,13 @@ fn Parser.read_part(edit self, edit reader: LineReader) {
   }
 
   @add(reader.line_number, :part(name, count, sheet))
-  @add_sizes(reader.line_number, name, axes, [length, width, thickness])
+  for axis in Axis.all {
+    @add_size(reader.line_number, "{name}.{axis.name}", match axis {
+      :length => length
+      :width => width
+      :thickness => thickness
+    })
+  }
 }
 
 // Returns none for a `?`, which leaves the size to other equations.
@@ -147,11 +160,9 @@ fn read_next_size(edit reader: LineReader, axis: Str) -> Expression? {
   read_size(edit reader)
 }
 
-// Adds an equation for each size that's given, such as `side.width = depth`.
-fn Parser.add_sizes(edit self, line: Int, owner: Str, names: [Text], sizes: [Expression?]) {
-  for at, size in sizes {
-    if size is some(value) { @add(line, :equation([:name("{owner}.{names[at]}"), value])) }
-  }
+// Adds an equation such as `side.width = depth`, if the size is given.
+fn Parser.add_size(edit self, line: Int, take name: Text, take size: Expression?) {
+  if size is some(value) { @add(line, :equation([:name(name), value])) }
 }
 
 // assembly drawer(opening, height) {

@@ -6,11 +6,11 @@ import ./formula { Formula }
 import ./fraction { Fraction }
 import ./grouping { grouped, quantity }
 import ./layout { Layout, lay_out }
-import ./outcome { Cut, Outcome, sizes_of, work_out }
+import ./outcome { Cut, Outcome, work_out }
 import ./packing { Strip }
 import ./parser { parse }
 import ./rounding { Rounding }
-import ./syntax { Place, Plan, axes }
+import ./syntax { Axis, Place, Plan }
 
 pub data Report { text: Text, is_finished: Bool }
 
@@ -48,11 +48,12 @@ fn Writer.steps(self) -> Text {
   for variable in 1..=design.length_count {
     :known(length) = @outcome.findings.statuses[variable] else continue
     event = "{design.variables[variable]} = {@plan.tape.exact_text(length)}"
-    events[@settled_at(variable, 1)].push(event)
+    events[@settled_at([variable])].push(event)
   }
 
   for cut in @outcome.cuts {
-    events[@settled_at(cut.part.first_variable, axes.size)].push("{cut.part.name} can be cut")
+    sizes = Axis.all.map(axis => cut.part.variable(axis))
+    events[@settled_at(sizes)].push("{cut.part.name} can be cut")
   }
 
   var rows = List<List<Text>>()
@@ -65,9 +66,9 @@ fn Writer.steps(self) -> Text {
 }
 
 // Returns the place of the last equation that some known variables rest on.
-fn Writer.settled_at(self, first_variable: Size, count: Size) -> Place {
-  answers = @outcome.solution.answers[first_variable..first_variable + count]
-  last = answers.flat_map(answer => answer.sources).max() else panic("a known length has a source")
+fn Writer.settled_at(self, variables: [Int]) -> Place {
+  sources = variables.flat_map(variable => @outcome.solution.answers[variable].sources)
+  last = sources.max() else panic("a known length has a source")
   @outcome.design.assertions[@outcome.design.equations[last].assertion].place
 }
 
@@ -92,8 +93,8 @@ fn cut_row(cuts: [Cut], edit rounding: Rounding) -> List<Text> {
   }
 
   var row: List<Text> = ["{quantity(cuts)}", names]
-  for axis in 0..axes.size {
-    row.push(rounding.show_alike(cuts.map(cut => cut.blank.sizes[axis])))
+  for axis in Axis.all {
+    row.push(rounding.show_alike(cuts.map(cut => cut.blank.size(axis))))
   }
 
   row
@@ -140,7 +141,7 @@ fn Writer.left_off(self) -> Text {
       each.part.name,
       match each.reason {
         :not_on_cut_list => "not on the cut list"
-        :check(length) => "check {sheet}.{length}"
+        :check(which) => "check {sheet}.{which.name}"
         :too_large => "too large for {sheet}"
       },
     ]
@@ -152,14 +153,14 @@ fn Writer.held_parts(self) -> Text {
   var rows = List<List<Text>>()
   for part in @outcome.design.parts {
     var reasons = List<Text>(), is_refused = false
-    for at, status in sizes_of(part, @outcome.findings) {
-      match status {
+    for axis in Axis.all {
+      match @outcome.findings.statuses[part.variable(axis)] {
         :known(size) => if size.sign() <= 0 {
-          reasons.push("{axes[at]} comes to {@plan.tape.exact_text(size)}")
+          reasons.push("{axis.name} comes to {@plan.tape.exact_text(size)}")
           is_refused = true
         }
-        :free | :tied(_) => reasons.push("{axes[at]} is still free")
-        :disputed => reasons.push("{axes[at]} is in dispute")
+        :free | :tied(_) => reasons.push("{axis.name} is still free")
+        :disputed => reasons.push("{axis.name} is in dispute")
       }
     }
 

@@ -1,5 +1,6 @@
 import random
 import tasks
+import ./drawn_plans { axis_names }
 import ./matrices { Sample, agreeing, can_all_hold, row_for, settles }
 
 // Returns the rows of the section whose title starts with `title`, with single spaces.
@@ -137,7 +138,7 @@ test "a part with a zero or negative size is refused, on any axis" {
   plan = "part a: {sizes.join(" by ")}"
   expect not report_on(plan).is_finished
   expect rows_of(plan, "Cut list") == ["nothing to cut yet"]
-  expect rows_of(plan, "Not on the cut list") == ["a refused {axes[at]} comes to {size}"]
+  expect rows_of(plan, "Not on the cut list") == ["a refused {axis_names[at]} comes to {size}"]
 }
 
 test "a part is refused even while another of its sizes is free" {
@@ -446,7 +447,7 @@ test "the steps show each length and part as soon as it's settled" {
 
 test "the steps don't say that a part can be cut until its last size is settled" {
   last = each(0..3)
-  var lines = axes.map(axis => "lid.{axis} = 5mm")
+  var lines = axis_names.map(axis => "lid.{axis} = 5mm")
   lines.swap(last, 2)
   expect report_on("part lid: ? by ? by ?\n{lines.join("\n")}", show_steps: true).text.starts_with(
     "Steps\n  line 2: {lines[0]}\n  line 3: {lines[1]}\n  line 4: {lines[2]}\n    so lid can be cut\n"

@@ -42,10 +42,10 @@ pub type Kind =
 pub data Use { name: Text, count: Expression, assembly: Text, arguments: List<Expression> }
 
 // A part has an unknown for each of these, such as `side.width`.
-pub const axes: List<Text> = ["length", "width", "thickness"]
+pub type Axis = length | width | thickness
 
 // A sheet has an unknown for each of these, such as `birch.kerf`.
-pub const sheet_lengths: List<Text> = ["length", "width", "thickness", "kerf"]
+pub type SheetLength = length | width | thickness | kerf
 
 // Why a plan can't be read.
 pub data Mistake { line: Int, message: Text }

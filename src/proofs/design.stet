@@ -6,7 +6,7 @@ spec fn part_count(statements: [Statement]) -> Int {
 
 // Where the sizes start for the part that comes after these statements.
 spec fn next_sizes(before: [Statement], length_count: Int) -> Int {
-  1 + length_count + axes.size * part_count(before)
+  1 + length_count + Axis.all.size * part_count(before)
 }
 
 // Whether the parts among the first `count` statements have their sizes declared, in that order.
@@ -20,4 +20,8 @@ spec fn Builder.has_sizes(self, statements: [Statement], count: Int) -> Bool {
       )
     }
   }
+}
+
+spec fn Builder.has_sheet_lengths(self) -> Bool {
+  every sheet in @sheets { sheet.is_named_in(@names.variables) }
 }
