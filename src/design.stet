@@ -20,6 +20,10 @@ pub data Design {
   equations: List<Equation>,
 }
 
+// Returns the variables whose values the report lists, which are those that were declared with
+// `let` or `sheet`. A part's sizes are on the cut list, and an argument's value isn't shown.
+pub fn Design.listed_variables(self) -> List<Size> { List.filled_by(@length_count, at => at + 1) }
+
 // Its lengths are the variables from `first_variable` on, one for each SheetLength.
 pub data Sheet { name: Text, first_variable: Size }
 

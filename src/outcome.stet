@@ -161,39 +161,6 @@ fn cuts_of(parts: [Part], findings: Findings) -> List<Cut> {
   cuts
 }
 
-// Returns each of the lengths that the report lists whose value is below zero, with its variable.
-pub fn Outcome.below_zero(self) -> List<(Size, Fraction)> {
-  var found = List<(Size, Fraction)>()
-  for variable in 1..=@design.length_count {
-    if @findings.statuses[variable] is :known(length) and length.sign() < 0 {
-      found.push((variable, length))
-    }
-  }
-
-  found
-}
-
-// A plan is finished if everything in it is known, and nothing is wrong.
-pub fn Outcome.is_finished(self) -> Bool {
-  // No plan is called finished while one of the lengths that the report lists is below zero.
-  claim every variable in 1..=@design.length_count {
-    if @findings.statuses.get(variable) is some(:known(length)) and length.top() < 0 { not result }
-  }
-
-  // Zero is fine, and so is a negative length that isn't listed.
-  claim if @findings.conflicts.is_empty() and @cuts.size == @design.parts.size {
-    result or any variable, status in @findings.statuses {
-      status is not :known(_)
-        or (1 <= variable <= @design.length_count and status is :known(length) and length.top() < 0)
-    }
-  }
-
-  @findings.conflicts.is_empty()
-    and @findings.statuses.all(status => status is :known(_))
-    and @cuts.size == @design.parts.size
-    and @below_zero().is_empty()
-}
-
 // No statements that can be true together rule out a size on the cut list: whichever equations hold
 // at `point` also hold at some lengths that give the part just those sizes.
 pub proof fn nothing_contradicts_a_cut(plan: Plan, point: Point) {

@@ -11,6 +11,7 @@ import ./packing { Strip }
 import ./parser { parse }
 import ./rounding { Rounding }
 import ./syntax { Axis, Place, Plan }
+import ./verdict { is_finished, lengths_below_zero }
 
 pub data Report { text: Text, is_finished: Bool }
 
@@ -35,7 +36,7 @@ pub fn report_on(text: Str, show_steps: Bool = false, group_parts: Bool = false)
   ]
   Report {
     text: sections.filter(each => not each.is_empty()).join("\n"),
-    is_finished: writer.outcome.is_finished() and writer.layout.left_off.is_empty(),
+    is_finished: is_finished(writer.outcome, writer.layout),
   }
 }
 
@@ -45,7 +46,7 @@ fn Writer.steps(self) -> Text {
   var events = Map<Place, List<Text>>()
   for assertion in design.assertions { events[assertion.place] = [] }
 
-  for variable in 1..=design.length_count {
+  for variable in design.listed_variables() {
     :known(length) = @outcome.findings.statuses[variable] else continue
     event = "{design.variables[variable]} = {@plan.tape.exact_text(length)}"
     events[@settled_at([variable])].push(event)
@@ -173,7 +174,7 @@ fn Writer.held_parts(self) -> Text {
 
 fn Writer.lengths(edit self) -> Text {
   var rows = List<List<Text>>()
-  for variable in 1..=@outcome.design.length_count {
+  for variable in @outcome.design.listed_variables() {
     name = @outcome.design.variables[variable]
     match @outcome.findings.statuses[variable] {
       :known(length) => rows.push([name, @rounding.show(length)])
@@ -190,7 +191,7 @@ fn Writer.footnotes(self) -> Text {
 }
 
 fn Writer.below_zero(self) -> Text {
-  section("Below zero", @outcome.below_zero().map(((variable, length)) => {
+  section("Below zero", lengths_below_zero(@outcome).map(((variable, length)) => {
     [@outcome.design.variables[variable], "comes to {@plan.tape.exact_text(length)}"]
   }))
 }
