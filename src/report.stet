@@ -15,29 +15,40 @@ import ./verdict { is_finished, lengths_below_zero }
 
 pub data Report { text: Text, is_finished: Bool }
 
-type Writer { plan: Plan, outcome: Outcome, layout: Layout, rounding: Rounding }
+type Writer { plan: Plan, outcome: Outcome, layout: Layout }
 
 pub fn report_on(text: Str, show_steps: Bool = false, group_parts: Bool = false) -> Report {
   plan = parse(text)
   outcome = work_out(plan)
   layout = lay_out(outcome.design, outcome.findings, plan.tape)
-  var writer = Writer { rounding: Rounding(plan.tape), outcome, layout, plan }
-  sections = [
-    if show_steps { writer.steps() } else { "" },
-    writer.cut_list(group_parts),
-    writer.sheets_to_buy(),
-    writer.left_off(),
-    writer.lengths(),
-    writer.footnotes(),
+  writer = Writer { plan, outcome, layout }
+  var sections = List<Text>()
+  if show_steps { sections.push(writer.steps()) }
+  sections.append(writer.rounded_sections(group_parts))
+  sections.append([
     writer.below_zero(),
     writer.held_parts(),
     writer.free_lengths(),
     writer.conflicts(),
-  ]
+  ])
   Report {
     text: sections.filter(each => not each.is_empty()).join("\n"),
     is_finished: is_finished(writer.outcome, writer.layout),
   }
+}
+
+// Returns the sections from the cut list to the footnotes. The others give only exact lengths.
+fn Writer.rounded_sections(self, group_parts: Bool) -> List<Text> {
+  // A footnote gets its number when its length is first shown, so these calls have to be in the
+  // order that they're printed in. `footnotes` lists those so far, so it has to come last.
+  var rounding = Rounding(@plan.tape)
+  [
+    @cut_list(group_parts, edit rounding),
+    @sheets_to_buy(edit rounding),
+    @left_off(),
+    @lengths(edit rounding),
+    @footnotes(rounding),
+  ]
 }
 
 // Says what each line settled when it was met.
@@ -73,13 +84,15 @@ fn Writer.settled_at(self, variables: [Int]) -> Place {
   @outcome.design.assertions[@outcome.design.equations[last].assertion].place
 }
 
-fn Writer.cut_list(edit self, group_parts: Bool) -> Text {
-  var rows: List<List<Text>> = [["Qty", "Part", "Length", "Width", "Thickness"]]
-  if group_parts {
-    for cuts in grouped(@outcome.cuts, @plan.tape) { rows.push(cut_row(cuts, edit @rounding)) }
+fn Writer.cut_list(self, group_parts: Bool, edit rounding: Rounding) -> Text {
+  groups: List<[Cut]> = if group_parts {
+    grouped(@outcome.cuts, @plan.tape).map(cuts => cuts[..])
   } else {
-    for cuts in @outcome.cuts.chunks(1) { rows.push(cut_row(cuts, edit @rounding)) }
+    @outcome.cuts.chunks(1).list()
   }
+
+  var rows: List<List<Text>> = [["Qty", "Part", "Length", "Width", "Thickness"]]
+  for cuts in groups { rows.push(cut_row(cuts, edit rounding)) }
 
   if rows.size == 1 { return section("Cut list", [["nothing to cut yet"]]) }
   section("Cut list", rows, [:right])
@@ -102,15 +115,13 @@ fn cut_row(cuts: [Cut], edit rounding: Rounding) -> List<Text> {
 }
 
 // Has a section for each kind of sheet that has pieces laid out.
-fn Writer.sheets_to_buy(edit self) -> Text {
+fn Writer.sheets_to_buy(self, edit rounding: Rounding) -> Text {
   incomplete = Set.of(@layout.left_off.map(each => each.sheet))
   var sections = List<Text>()
   for at, strips in @layout.strips {
     last_sheet = strips.map(strip => strip.sheet).max() else continue
     var rows: List<List<Text>> = [["Sheet", "Rip", "Crosscut"]]
-    for strip in strips.sorted_by(each => each.sheet) {
-      rows.push(strip_row(strip, edit @rounding))
-    }
+    for strip in strips.sorted_by(each => each.sheet) { rows.push(strip_row(strip, edit rounding)) }
 
     sheets = if last_sheet == 0 { "1 sheet" } else { "{last_sheet + 1} sheets" }
     so_far = if incomplete.has(at) { " so far" } else { "" }
@@ -172,12 +183,12 @@ fn Writer.held_parts(self) -> Text {
   section("Not on the cut list", rows)
 }
 
-fn Writer.lengths(edit self) -> Text {
+fn Writer.lengths(self, edit rounding: Rounding) -> Text {
   var rows = List<List<Text>>()
   for variable in @outcome.design.listed_variables() {
     name = @outcome.design.variables[variable]
     match @outcome.findings.statuses[variable] {
-      :known(length) => rows.push([name, @rounding.show(length)])
+      :known(length) => rows.push([name, rounding.show(length)])
       :disputed => rows.push([name, "in dispute"])
       :free | :tied(_) => {}
     }
@@ -186,8 +197,8 @@ fn Writer.lengths(edit self) -> Text {
   section("Lengths", rows)
 }
 
-fn Writer.footnotes(self) -> Text {
-  section("Rounded to the nearest {@plan.tape.text(@plan.tape.step)}", @rounding.footnote_rows())
+fn Writer.footnotes(self, rounding: Rounding) -> Text {
+  section("Rounded to the nearest {@plan.tape.text(@plan.tape.step)}", rounding.footnote_rows())
 }
 
 fn Writer.below_zero(self) -> Text {
