@@ -6,6 +6,7 @@ import ./design { Design, design_of }
 import ./drawn_plans { Body, Count, Drawn, Line, Sum, axis_names, draw_plan }
 import ./fraction { Fraction }
 import ./parser { parse }
+import ./plans { complaint }
 import ./printed { exact_length, table_of }
 import ./report { report_on }
 
@@ -44,14 +45,8 @@ test "assemblies may be nested 1,000 deep, and no more" {
   }
 }
 
-// The low limit stops an assembly that does contain itself from filling the memory.
-fn refusal(text: Str) -> Text {
-  _ = expanded(parse(text), 100) catch mistake { return "{mistake.line}: {mistake.message}" }
-  "none"
-}
-
 test "an assembly can't contain itself, whatever else it uses first" {
-  expect refusal("""
+  expect complaint("""
     assembly leaf \{
     }
     assembly tree \{
@@ -61,7 +56,7 @@ test "an assembly can't contain itself, whatever else it uses first" {
     use top: tree
     """)
     == "5: `tree` can't contain itself (in `top`)"
-  expect refusal("""
+  expect complaint("""
     assembly leaf \{
     }
     assembly hen \{
@@ -214,20 +209,13 @@ test "a drawn plan has just the model's unknowns, equations and parts" (seed: u6
   var rng = random.new(seed)
   for _ in 0..plans_for_each_seed {
     drawn = draw_plan(edit rng)
-    plan = parse(drawn.written(edit rng))
+    plan = drawn.written(edit rng)
     model = model_of(drawn, rng.next()) catch Undeclared {} {
-      message = {
-        _ = design_of(plan)
-        ""
-      } catch mistake {
-        mistake.message
-      }
-
-      expect message.contains("isn't declared")
+      expect complaint(plan).contains("isn't declared")
       continue
     }
 
-    design = design_of(plan)
+    design = design_of(parse(plan))
     expect design.variables[1..].sorted() == model.values.keys().sorted()
     expect sorted_texts(gaps_of(design, model.values)) == sorted_texts(model.gaps)
     parts = design.parts.map(part => "{part.count} {design.variables[part.first_variable]}")
@@ -236,7 +224,7 @@ test "a drawn plan has just the model's unknowns, equations and parts" (seed: u6
 }
 
 // Returns each part that's cut and each length that's known, with its exact sizes.
-fn dimensions_of(plan: Str) -> List<Text> {
+fn exact_dimensions_in(plan: Str) -> List<Text> {
   report = report_on(plan).text
   rows = table_of(report, "Cut list")[1..].map(row => (row[..2].join(" "), copy row[2..]))
     + table_of(report, "Lengths")
@@ -255,7 +243,7 @@ test "shuffling a drawn plan changes no dimension, even if there are conflicts" 
   for _ in 0..plans_for_each_seed {
     drawn = draw_plan(edit rng)
     _ = model_of(drawn, 0) catch Undeclared {} { continue }
-    before = dimensions_of(drawn.written(edit rng))
-    expect dimensions_of(drawn.shuffled(edit rng).written(edit rng)) == before
+    before = exact_dimensions_in(drawn.written(edit rng))
+    expect exact_dimensions_in(drawn.shuffled(edit rng).written(edit rng)) == before
   }
 }

@@ -1,15 +1,7 @@
 import ./fraction { Fraction }
 import ./parser { parse }
+import ./plans { complaint, differences }
 import ./printed { units }
-
-fn differences(text: Str) -> List<Formula> {
-  design_of(parse(text)).equations.map(equation => equation.difference)
-}
-
-fn complaint(text: Str) -> Text {
-  _ = design_of(parse(text)) catch mistake { return "{mistake.line}: {mistake.message}" }
-  "none"
-}
 
 test "a chain is an equation for each `=`, and names may be declared later" {
   a = Formula.variable(1)

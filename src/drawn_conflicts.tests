@@ -1,8 +1,8 @@
 // Draws plans that are full of chains, and asks the model about each conflict in their reports.
 import random { Rng }
 import ./fraction { Fraction }
-import ./matrices { can_all_hold, disputed, implies, subset, unknown_count }
-import ./printed { read_length, table_of }
+import ./matrices { can_all_hold, disputed, implies, side_text, subset, unknown_count }
+import ./printed { quoted_line, read_length, table_of }
 import ./report { report_on }
 
 const plans_for_each_seed = 10
@@ -11,7 +11,7 @@ const plans_for_each_seed = 10
 const max_equations = 9
 
 // Each side is a row of the model, in millimeters.
-data Statement { sides: List<List<Int>> }
+data DrawnStatement { sides: List<List<Int>> }
 
 // A conflict as it's printed. The statements are numbered from 0.
 data Entry { off: Int, gap: Fraction, given: List<Int> }
@@ -29,34 +29,27 @@ fn draw_side(edit rng: Rng) -> List<Int> {
   side
 }
 
-fn draw(edit rng: Rng) -> List<Statement> {
-  var statements = List<Statement>(), equations = 0
+fn draw(edit rng: Rng) -> List<DrawnStatement> {
+  var statements = List<DrawnStatement>(), equations = 0
   loop {
     side_count = [2, 2, 2, 3, 3, 4][rng.below(6)]
     equations += side_count - 1
     if equations > max_equations { return statements }
-    statements.push(Statement { sides: List.filled_by(side_count, _ => draw_side(edit rng)) })
+    statements.push(DrawnStatement { sides: List.filled_by(side_count, _ => draw_side(edit rng)) })
   }
 }
 
-fn Statement.written(self) -> Text {
-  @sides
-    .map(side => {
-      "{side[0]}mm + {side[1]} * a + {side[2]} * b + {side[3]} * c + {side[4]} * d"
-    })
-    .join(" = ")
-}
+fn DrawnStatement.written(self) -> Text { @sides.map(side => side_text(side, "mm")).join(" = ") }
 
 // Returns a row for each `=`.
-fn Statement.rows(self) -> List<List<Int>> {
+fn DrawnStatement.rows(self) -> List<List<Int>> {
   List.filled_by(@sides.size - 1, at => {
     List.filled_by(unknown_count + 1, column => @sides[at][column] - @sides[at + 1][column])
   })
 }
 
-fn quoted(row: Str) -> Int {
-  (row.trim_prefix("line ").cut(':').0.to_int() else panic("`{row}` isn't a quote")) - 1
-}
+// Returns which statement a row quotes. Each has a line of its own.
+fn statement_in(row: Str) -> Int { (quoted_line(row) else panic("`{row}` isn't a quote")) - 1 }
 
 fn entries_in(report: Str) -> List<Entry> {
   rows = table_of(report, "Conflicts").map(row => row.join(" "))
@@ -65,9 +58,9 @@ fn entries_in(report: Str) -> List<Entry> {
     if row.starts_with("These lead") { break }
     if row.strip_prefix("is off by ") is some(rest) {
       gap = read_length(rest.trim_suffix(", given"))
-      entries.push(Entry { off: quoted(rows[at - 1]), gap, given: [] })
+      entries.push(Entry { off: statement_in(rows[at - 1]), gap, given: [] })
     } else if not (rows.get(at + 1) is some(next) and next.starts_with("is off by ")) {
-      entries[entries.size - 1].given.push(quoted(row))
+      entries[entries.size - 1].given.push(statement_in(row))
     }
   }
 
@@ -97,7 +90,7 @@ fn is_off_by(own: [List<Int>], given: [List<Int>], gap: Fraction) -> Bool {
   false
 }
 
-fn check(statements: [Statement]) {
+fn check(statements: [DrawnStatement]) {
   plan = "{statements.map(each => each.written()).join("\n")}\nlet a, b, c, d"
   entries = entries_in(report_on(plan).text)
   for entry in entries {

@@ -5,7 +5,7 @@ fn read(text: Str) -> Expression {
   expression
 }
 
-fn complaint(text: Str) -> Text {
+fn expression_mistake(text: Str) -> Text {
   _ = read(text) catch e {
     return match e {
       Mistake(mistake) => mistake.message
@@ -39,19 +39,20 @@ test "products bind more tightly than sums" {
 
 test "a name can't have a combining mark" {
   expect read("h\u{f6}he") == :name("h\u{f6}he")
-  expect complaint("ho\u{308}he") == "expected the end, but found `\u{308}he`"
+  expect expression_mistake("ho\u{308}he") == "expected the end, but found `\u{308}he`"
 }
 
 test "a mistake says what was wrong" {
-  expect complaint("a +") == "expected a length, a number or a name, but found the end of the line"
-  expect complaint("(a b") == "expected `)`, but found `b`"
-  expect complaint("3/0in") == "can't divide by zero"
-  expect complaint("2ply")
+  expect expression_mistake("a +")
+    == "expected a length, a number or a name, but found the end of the line"
+  expect expression_mistake("(a b") == "expected `)`, but found `b`"
+  expect expression_mistake("3/0in") == "can't divide by zero"
+  expect expression_mistake("2ply")
     == "`ply` isn't one of the units mm, cm, m, in and ft. To multiply, write `*`"
-  expect complaint("1.5 1/2in") == "expected the end, but found `1/2in`"
-  expect complaint("2ft 3in") == "expected the end, but found `3in`"
-  expect complaint("a + part") == "`part` is a keyword, so it can't be used as a name"
-  expect complaint("(".repeat(2000)) == "too deep"
+  expect expression_mistake("1.5 1/2in") == "expected the end, but found `1/2in`"
+  expect expression_mistake("2ft 3in") == "expected the end, but found `3in`"
+  expect expression_mistake("a + part") == "`part` is a keyword, so it can't be used as a name"
+  expect expression_mistake("(".repeat(2000)) == "too deep"
 }
 
 test "a decimal that starts with 0 can be divided by" {

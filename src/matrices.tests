@@ -64,6 +64,16 @@ pub fn row_for(unknown: Int, top: Int = 0, bottom: Int = 1) -> List<Int> {
   row
 }
 
+// Writes a row as a sum in a plan, whose unknowns are a, b, c and d.
+pub fn side_text(row: [Int], unit: Str) -> Text {
+  "{row[0]}{unit} + {row[1]} * a + {row[2]} * b + {row[3]} * c + {row[4]} * d"
+}
+
+// Writes an equation which says that a row comes to zero, with unknowns on both of its sides.
+pub fn equation_text(row: [Int], unit: Str) -> Text {
+  "{row[1]} * a + {row[2]} * b = {-row[0]}{unit} - {row[3]} * c - {row[4]} * d"
+}
+
 // Keeps each row that can hold along with those that were kept before it.
 pub fn agreeing(rows: [List<Int>]) -> List<List<Int>> {
   var kept = List<List<Int>>()

@@ -44,6 +44,9 @@ pub fn table_of(report: Str, title: Str) -> List<List<Text>> {
   })
 }
 
+// Returns the number of the line that a row such as `line 7: a = b` quotes, if it's such a row.
+pub fn quoted_line(row: Str) -> Int? { (try row.strip_prefix("line ")).cut(':').0.to_int() }
+
 // Returns the exact length behind a cell, from its footnote if it has one.
 pub fn exact_length(report: Str, cell: Str) -> Fraction {
   (reading, some(number)) = cell.cut('[') else return read_length(cell)

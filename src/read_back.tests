@@ -3,9 +3,10 @@
 import ./drawn_plans { axis_names }
 import ./fraction { Fraction }
 import ./matrices {
-  FewSamples, Sample, agreeing, can_all_hold, disputed, implies, row_for, settles,
+  FewSamples, Sample, agreeing, can_all_hold, disputed, equation_text, implies, row_for, settles,
+  side_text,
 }
-import ./printed { exact_length, read_formula, read_length, table_of }
+import ./printed { exact_length, quoted_line, read_formula, read_length, table_of }
 import ./report { report_on }
 
 const names: List<Text> = ["a", "b", "c", "d"]
@@ -38,7 +39,7 @@ fn case_of(rows: [List<Int>], scale: Scale) -> Case {
 
   for at, is_disputed in disputed(rows) {
     row = rows[at]
-    plan.add("{row[1]} * a + {row[2]} * b = {-row[0]}cm - {row[3]} * c - {row[4]} * d\n")
+    plan.add("{equation_text(row, "cm")}\n")
     if not is_disputed { trusted.push(row) }
   }
 
@@ -47,7 +48,7 @@ fn case_of(rows: [List<Int>], scale: Scale) -> Case {
 }
 
 // Returns the row that says an unknown equals a formula, which is given as `read_formula` gives it.
-fn row_of(unknown: Int, amounts: [Fraction]) -> List<Int> {
+fn row_for_formula(unknown: Int, amounts: [Fraction]) -> List<Int> {
   var scale = Fraction.of(10)
   for amount in amounts { scale = scale.times(Fraction.whole(amount.denominator)) }
 
@@ -66,9 +67,7 @@ fn whole(number: Fraction) -> Int {
 fn unknown_named(name: Str) -> Int? { (try names.find_where(each => each == name)) + 1 }
 
 // Returns which equation a row such as `line 7: …` quotes.
-fn quoted(row: Str) -> Int? {
-  (try (try row.strip_prefix("line ")).cut(':').0.to_int()) - first_equation_line
-}
+fn equation_in(row: Str) -> Int? { (try quoted_line(row)) - first_equation_line }
 
 fn are_settled(rows: [List<Int>], unknowns: [Int]) -> Bool {
   unknowns.all(unknown => settles(rows, row_for(unknown)))
@@ -85,7 +84,7 @@ test "each length is printed just when it's settled, and exactly" (
       is_known = cell is some(text) and text != "in dispute"
       expect is_known == settles(case.trusted, row_for(at + 1))
       if is_known and cell is some(text) {
-        expect implies(case.trusted, row_of(at + 1, [exact_length(case.report, text)]))
+        expect implies(case.trusted, row_for_formula(at + 1, [exact_length(case.report, text)]))
       }
     }
   }
@@ -158,7 +157,7 @@ test "each formula follows from the equations, and only has lengths that are fre
     for row in rows {
       unknown = unknown_named(row[0]) else continue
       amounts = read_formula(row[1].strip_prefix("= ") else continue, names)
-      expect implies(case.trusted, row_of(unknown, amounts))
+      expect implies(case.trusted, row_for_formula(unknown, amounts))
       for at in 1..amounts.size { expect amounts[at].is_zero() or free.has(at) }
     }
   }
@@ -170,14 +169,14 @@ test "the conflicts quote just the disputed lines, and say how far off each is" 
 ) {
   case = case_of(samples.map(sample => sample.row()), scale)
   lines = table_of(case.report, "Conflicts").map(row => row.join(" "))
-  named = lines.filter_map(line => quoted(line))
+  named = lines.filter_map(line => equation_in(line))
   expect List.filled_by(case.rows.size, at => named.has(at)) == disputed(case.rows)
   expect named.all(at => at >= 0)
 
   // Moving the line by that much, one way or the other, makes it follow from the earlier ones.
   for at, line in lines {
     gap = read_length((line.strip_prefix("is off by ") else continue).trim_suffix(", given"))
-    equation = quoted(lines[at - 1]) else panic("a line is quoted first")
+    equation = equation_in(lines[at - 1]) else panic("a line is quoted first")
     top = whole(gap)
     bottom = 10 * whole(Fraction.whole(gap.denominator))
     expect [top, -top].any(change => {
@@ -191,18 +190,15 @@ test "the conflicts quote just the disputed lines, and say how far off each is" 
 // With a chain's three pairs, these are as many rows as `disputed` can try.
 type Others = List<Sample> where it.size <= 4
 
-fn side_text(row: [Int]) -> Text {
-  "{row[0]}cm + {row[1]} * a + {row[2]} * b + {row[3]} * c + {row[4]} * d"
-}
-
 test "a chain says that each of its sides equals every other" (
   sides: [Sample; 3],
   others: Others,
   place: u8,
 ) {
   chain = sides.map(side => side.row())
-  var rows = others.map(sample => sample.row()), lines = rows.map(row => "{side_text(row)} = 0")
-  lines.insert(Int(place) % (lines.size + 1), chain.map(side => side_text(side)).join(" = "))
+  var rows = others.map(sample => sample.row())
+  var lines = rows.map(row => "{side_text(row, "cm")} = 0")
+  lines.insert(Int(place) % (lines.size + 1), chain.map(side => side_text(side, "cm")).join(" = "))
   for (left, right) in [(0, 1), (1, 2), (0, 2)] {
     rows.push(List.filled_by(names.size + 1, at => chain[left][at] - chain[right][at]))
   }
@@ -224,14 +220,14 @@ test "each step comes at the first line that settles it" (samples: FewSamples, s
   report = case_of(rows, scale).report
   var count = 0, told = List<Text>()
   for row in table_of(report, "Steps") {
-    if quoted(row[0]) is some(at) {
+    if equation_in(row[0]) is some(at) {
       count = max(at + 1, 0)
       continue
     }
 
     (name, some(rest)) = row[0].trim_prefix("so ").cut(' ') else panic("it's a sentence")
     unknowns: List<Int> = if unknown_named(name) is some(unknown) {
-      expect implies(rows, row_of(unknown, [read_length(rest.trim_prefix("= "))]))
+      expect implies(rows, row_for_formula(unknown, [read_length(rest.trim_prefix("= "))]))
       [unknown]
     } else {
       (parts.first_where(part => part.0 == name) else panic("it's a part")).1
@@ -261,11 +257,13 @@ fn Holder.written(self, name: Str, rows: [List<Int>]) -> (Text, List<Text>) {
     if self == :let_line { "{name}_{axis}" } else { "{name}.{axis}" }
   })
 
-  sides = List.filled_by(3, at => rows.get(at).map(row => side_text(row)))
+  sides = List.filled_by(3, at => rows.get(at).map(row => side_text(row, "cm")))
   line = match self {
     :let_line => {
-      items =
-        List.filled_by(rows.size, at => "{subjects[at]} = {subjects[at]} + {side_text(rows[at])}")
+      items = List.filled_by(
+        rows.size,
+        at => "{subjects[at]} = {subjects[at]} + {side_text(rows[at], "cm")}",
+      )
       "let {items.join(", ")}"
     }
     :part_line => {

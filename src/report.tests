@@ -1,14 +1,8 @@
 import random
 import tasks
 import ./drawn_plans { axis_names }
-import ./matrices { Sample, agreeing, can_all_hold, row_for, settles }
-
-// Returns the rows of the section whose title starts with `title`, with single spaces.
-fn rows_of(plan: Str, title: Str) -> List<Text> {
-  report = report_on(plan).text
-  section = report.split_text("\n\n").first_where(each => each.starts_with(title)) else return []
-  section.lines()[1..].map(line => line.words().list().join(" "))
-}
+import ./matrices { Sample, agreeing, can_all_hold, equation_text, row_for, settles }
+import ./plans { rows_of }
 
 test "equal gaps are solved for, and their rounding is shown" {
   plan = """
@@ -498,7 +492,7 @@ test "the steps and the formulas are exact, though the lengths are rounded" {
 const cabinet: [u8] = embed "../examples/cabinet.plan"
 
 // Returns each row of the cut list and of the lengths, sorted, and without its footnotes' numbers.
-fn dimensions_of(plan: Str) -> List<Text> {
+fn readings_in(plan: Str) -> List<Text> {
   rows = rows_of(plan, "Cut list") + rows_of(plan, "Lengths")
   rows.map(row => row.words().filter(word => not word.starts_with("[")).join(" ")).sorted()
 }
@@ -515,7 +509,7 @@ test "shuffling a whole plan's lines changes no dimension" (seed: u64) {
 
   shuffled = outer.join("\n")
   expect report_on(shuffled).is_finished
-  expect dimensions_of(shuffled) == dimensions_of(plan)
+  expect readings_in(shuffled) == readings_in(plan)
 }
 
 // Finds what the rows make an unknown, if it's a whole number from 1 to 40.
@@ -531,9 +525,7 @@ fn modeled_size(rows: [List<Int>], unknown: Int) -> Int? {
 test "the cut list has a part just when the model gives it a size" (samples: List<Sample>) {
   rows = agreeing(samples.map(sample => sample.row()))
   var plan = "let a, b, c, d\ntape 0.5mm\n"
-  for row in rows {
-    plan.add("{row[1]} * a + {row[2]} * b = {-row[0]}mm - {row[3]} * c - {row[4]} * d\n")
-  }
+  for row in rows { plan.add("{equation_text(row, "mm")}\n") }
 
   for unknown, name in ["", "a", "b", "c", "d"] {
     if unknown == 0 { continue }

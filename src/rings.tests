@@ -129,7 +129,9 @@ fn Model.check(self, plan: Str) {
   for at in positions() {
     seen = lengths.first_where(row => row[0].ends_with("seen{at}") and row[1] != "in dispute")
     expect (seen is not none) == settles(trusted, row_for(at + 1))
-    if seen is some(row) { expect implies(trusted, row_of(at, report.text, row[1])) }
+    if seen is some(row) {
+      expect implies(trusted, row_for_cell(at, report.text, row[1]))
+    }
 
     // A quote names its argument if the line has another length.
     expect is_disputed[at]
@@ -145,7 +147,7 @@ fn Model.check(self, plan: Str) {
 }
 
 // Returns the row that says a definition has the length that's printed in a cell.
-fn row_of(at: Int, report: Str, cell: Str) -> List<Int> {
+fn row_for_cell(at: Int, report: Str, cell: Str) -> List<Int> {
   length = exact_length(report, cell)
   top = length.numerator.to_int() else panic("the drawn numbers are small")
   row_for(at + 1, top, length.denominator.to_int() else panic("the drawn numbers are small"))
