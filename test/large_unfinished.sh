@@ -1,23 +1,14 @@
 #!/bin/sh
 # Runs very large plans that have something wrong with them through the built program, $PROGRAM.
 set -eu
-
-# Runs a plan that has to get a report, and be called unfinished.
-expect_unfinished() {
-  code=0
-  "$PROGRAM" "$1" > out 2> err || code=$?
-  if [ "$code" != 1 ]; then
-    echo "$1: expected exit code 1, but got $code: $(tail -c 300 err)"
-    exit 1
-  fi
-}
+. "$(dirname "$0")/expect.sh"
 
 # 200,000 lengths that are below zero.
 awk 'BEGIN {
   print "assembly box(opening) {\nlet gap = -opening\n}"
   for (i = 1; i <= 200000; i++) printf "use box%d: box(%dmm)\n", i, i
 }' > negative.plan
-expect_unfinished negative.plan
+expect_exit 1 "$PROGRAM" negative.plan
 test "$(grep -c ' comes to -' out)" = 200000
 
 # A conflict that runs through 1,000 chains. It needs each of them, and none of the widths.
@@ -28,7 +19,7 @@ awk 'BEGIN {
   }
   print "x1000 = 599m"
 }' > row.plan
-expect_unfinished row.plan
+expect_exit 1 "$PROGRAM" row.plan
 grep -q 'is off by 1000mm, given$' out
 test "$(sed -n '/given$/,/another way$/p' out | grep -c '^      line ')" = 1001
 test "$(sed -n '/another way$/,$p' out | grep -c ': let x.*600mm$')" = 1000
@@ -39,6 +30,6 @@ awk 'BEGIN {
   printf "x1"
   for (i = 2; i <= 2000; i++) printf " = x%d", i
 }' > unequal.plan
-expect_unfinished unequal.plan
+expect_exit 1 "$PROGRAM" unequal.plan
 test "$(grep -c 'is off by 1mm, given$' out)" = 1999
 test "$(grep -c '^      line ' out)" = 3998
