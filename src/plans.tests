@@ -20,3 +20,13 @@ pub fn complaint(plan: Str) -> Text {
 pub fn rows_of(plan: Str, title: Str) -> List<Text> {
   table_of(report_on(plan).text, title).map(row => row.join(" "))
 }
+
+// The start of a plan, for tests that need an assembly to use.
+pub const drawer = """
+  assembly drawer(opening) \{
+    let width
+    width + 2 * runner = opening
+    part front: width by 100mm by 12mm
+  }
+  let runner = 13mm
+  """
