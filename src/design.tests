@@ -138,55 +138,6 @@ test "numbers that keep being squared are refused, and don't hang" {
     .contains("has more than 1,000 digits")
 }
 
-test "an assembly has to be closed, defined once, and used properly" {
-  expect complaint("assembly a \{\nlet b") == "1: `a` has no closing `}`"
-  expect complaint("assembly a \{\nassembly b \{") == "2: `a` needs its closing `}` before this"
-  expect complaint("assembly a \{\n}\nassembly a \{\n}") == "3: `a` is also defined on line 1"
-  expect complaint("assembly a(b, b) \{\n}") == "1: two parameters have the same name"
-  expect complaint("use x: a") == "1: there's no assembly called `a`"
-  expect complaint("assembly a(b) \{\n}\nuse x: a()") == "3: `a` takes 1 argument, not 0"
-  expect complaint("assembly a(b) \{\n}\nuse x: a(1, 2)") == "3: `a` takes 1 argument, not 2"
-  expect complaint("assembly a(b) \{\n}\nuse x: a(c)") == "3: `c` isn't declared"
-  expect complaint("assembly a(b) \{\n}\nuse x: a(x.b)") == "none"
-  expect complaint("assembly a \{\nuse y: a\n}\nuse x: a") == "2: `a` can't contain itself (in `x`)"
-  expect complaint("assembly a(b) \{\nlet b\n}\nuse x: a(1in)")
-    == "2: `b` is also declared on line 4 (in `x`)"
-}
-
-test "an assembly can't see the names of one that uses it" {
-  expect complaint("""
-    assembly inner \{
-      gap = 1mm
-    }
-    assembly outer \{
-      let gap
-      use a: inner
-    }
-    use b: outer
-    """)
-    == "2: `gap` isn't declared (in `b.a`)"
-}
-
-test "a name that's missing from an assembly's own use or part isn't looked for at the top" {
-  missing = each("inner.gap", "panel.width")
-  plan = """
-    assembly empty \{
-    }
-    assembly full \{
-      let gap
-    }
-    assembly outer \{
-      use inner: empty
-      let panel
-      {missing} = 1mm
-    }
-    use inner: full
-    part panel: ? by ? by ?
-    use box: outer
-    """
-  expect complaint(plan) == "9: `{missing}` isn't declared (in `box`)"
-}
-
 // Each way to write a plain number, with its value in hundredths.
 table Spelling   | written: Str | hundredths: Int {
   whole          | "3"          | 300

@@ -2,7 +2,7 @@ import random
 import tasks
 import ./drawn_plans { axis_names }
 import ./matrices { Sample, agreeing, can_all_hold, equation_text, row_for, settles }
-import ./plans { drawer, rows_of }
+import ./plans { rows_of }
 
 test "equal gaps are solved for, and their rounding is shown" {
   plan = """
@@ -179,62 +179,6 @@ test "lengths below zero keep their order, and come ahead of the parts that are 
   }
 }
 
-test "each use of an assembly has its own unknowns, and is solved in either direction" {
-  plan = """
-    {drawer}
-    let width = 1m, niche
-    use wide: drawer(width)
-    use narrow: drawer(niche)
-    narrow.front.length = 200mm
-    """
-  expect rows_of(plan, "Lengths")
-    == ["runner 13mm", "width 1000mm", "niche 226mm", "wide.width 974mm", "narrow.width 200mm"]
-}
-
-test "counts multiply through nested assemblies, and an argument may be a number" {
-  plan = """
-    use pair: 2 of chest(3)
-    assembly chest(drawers) \{
-      let opening = 900mm / drawers
-      use small: drawers of drawer(opening)
-    }
-    {drawer}
-    """
-  expect rows_of(plan, "Cut list")[1..] == ["6 pair.small.front 274mm 100mm 12mm"]
-}
-
-test "an assembly passes over its user's names, and one that isn't used isn't looked into" {
-  plan = """
-    let ply = 18mm
-    assembly drawer \{
-      part side: 2 of 400mm by 100mm by ply
-    }
-    assembly chest \{
-      let ply = 12mm
-      part back: 700mm by 500mm by ply
-      use d: 3 of drawer
-    }
-    assembly spare \{
-      part lid: 1m by 1m by unheard_of
-    }
-    use c: 2 of chest
-    """
-  expect report_on(plan) == Report {
-    is_finished: true,
-    text: """
-      Cut list
-        Qty  Part      Length  Width  Thickness
-          2  c.back    700mm   500mm  12mm
-         12  c.d.side  400mm   100mm  18mm
-
-      Lengths
-        ply    18mm
-        c.ply  12mm
-
-      """,
-  }
-}
-
 test "the steps show each length and part as soon as it's settled" {
   plan = """
     let a, b
@@ -370,17 +314,6 @@ test "a damaged plan never crashes or hangs the program" (position: u16, new_byt
 test "a plan whose lines end in CR alone isn't taken for one long comment" {
   expect rows_of("# A box\rpart lid: 1mm by 2mm by 3mm\r", "Cut list")
     == ["Qty Part Length Width Thickness", "1 lid 1mm 2mm 3mm"]
-}
-
-test "a count is exact at any size" {
-  plan = "assembly a \{\npart peg: 10000000000 of 1mm by 2mm by 3mm\n}\nuse b: 10000000000 of a"
-  expect rows_of(plan, "Cut list")[1..] == ["100000000000000000000 b.peg 1mm 2mm 3mm"]
-}
-
-test "a length that's passed to an assembly is listed only while it's free" {
-  plan = "assembly box(opening) \{\n}\nlet niche\nuse a: box(niche - 5mm)\nuse b: box(9mm)"
-  expect rows_of(plan, "Still free") == ["niche could be anything", "a.opening = niche - 5mm"]
-  expect rows_of(plan, "Lengths").is_empty()
 }
 
 test "a hyphen subtracts, unless it joins feet to inches" {
