@@ -73,54 +73,9 @@ test "a number's definition is checked, even if it's never used" {
   expect complaint("number a = 2in") == "1: `a` is a length, so declare it with `let`"
 }
 
-test "a number can't rest on itself by way of an argument" {
-  expect complaint("""
-    number n = a.count
-    use a: stack(n)
-    assembly stack(count) \{
-      part shelf: count of 400mm by 300mm by 18mm
-    }
-    """)
-    == "1: `n` is defined in terms of itself"
-}
-
-test "a number in a ring is blamed, whichever line comes first" {
-  var lines: List<Text> = ["use a: stack(b.count)", "use b: stack(a.count / n)"]
-  lines.insert(each(0..=2), "part lid: a.count of ? by ? by ?")
-  at = each(0..=3)
-  lines.insert(at, "number n = 1 / a.count")
-  expect complaint("{lines.join("\n")}\nassembly stack(count) \{\n}")
-    == "{at + 1}: `n` is defined in terms of itself"
-}
-
-test "a ring doesn't get ahead of an earlier mistake" {
-  expect complaint("let a = b\nnumber n = x.b\nuse x: y(n)\nassembly y(b) \{\n}")
-    == "1: `b` isn't declared"
-  expect complaint("use x: y(x.b)\nlet a = b\nnumber n = n\nassembly y(b) \{\n}")
-    == "2: `b` isn't declared"
-}
-
-test "an argument in a ring is a length, and its equation is checked like any other" {
-  (argument, message) = each(
-    ("6 - x.b", "6 has no unit, so it can't be added to or taken from a length"),
-    ("x.b * x.b", "can't multiply a length by a length"),
-    ("1mm / x.b", "can't divide by a length"),
-    ("x.b + c", "`c` isn't declared"),
-  )
-  expect complaint("assembly a(b) \{\n}\nuse x: a({argument})") == "3: {message}"
-  expect complaint("assembly a(b) \{\npart p: b of ? by ? by ?\n}\nuse x: a(x.b)")
-    == "2: a count has to be a whole number, and at least 1 (in `x`)"
-}
-
 test "a very long chain of definitions is refused, and doesn't crash" {
   chain = List.filled_by(6000, n => "number n{n} = n{n + 1}").join("\n")
   expect complaint("{chain}\nnumber n6000 = 1") == "1: this is nested too deeply"
-}
-
-test "a ring of arguments isn't held to that depth, in either direction" {
-  step = each(1, 5999)
-  ring = List.filled_by(6000, n => "use u{n}: a(u{(n + step) % 6000}.b)").join("\n")
-  expect differences("{ring}\nassembly a(b) \{\n}").size == 6000
 }
 
 test "a named number may have 1,000 digits above or below the line, and no more" {

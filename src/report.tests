@@ -375,94 +375,3 @@ test "a bare fraction after a slash divides twice, and a unit wins over a name" 
       """,
   }
 }
-
-const box = """
-  assembly box(opening) \{
-    part shelf: opening by 300mm by 18mm
-  }
-  """
-
-test "two bays that rest on each other are solved" {
-  plan = "use l: box(900mm - r.opening)\nuse r: box(l.opening)\n{box}"
-  expect report_on(plan) == Report {
-    is_finished: true,
-    text: """
-      Cut list
-        Qty  Part     Length  Width  Thickness
-          1  l.shelf  450mm   300mm  18mm
-          1  r.shelf  450mm   300mm  18mm
-
-      """,
-  }
-}
-
-test "an argument that's beside a ring may still be a number" {
-  plan = """
-    let ply = 18mm
-    use l: bay(1236mm - 2 * ply - r.opening, 3)
-    use r: bay(2 * l.opening, l.shelves - 1)
-    assembly bay(opening, shelves) \{
-      part shelf: shelves of opening by 300mm by ply
-    }
-    """
-  expect report_on(plan) == Report {
-    is_finished: true,
-    text: """
-      Cut list
-        Qty  Part     Length  Width  Thickness
-          3  l.shelf  400mm   300mm  18mm
-          2  r.shelf  800mm   300mm  18mm
-
-      Lengths
-        ply  18mm
-
-      """,
-  }
-}
-
-test "a ring of arguments may be in a conflict, which names their lines" {
-  plan = "use l: box(r.opening + 1mm)\nuse r: box(l.opening)\nl.opening = 400mm\n{box}"
-  expect report_on(plan) == Report {
-    is_finished: false,
-    text: """
-      Cut list
-        Qty  Part     Length  Width  Thickness
-          1  l.shelf  400mm   300mm  18mm
-
-      Not on the cut list
-        r.shelf  waiting  length is in dispute
-
-      Conflicts
-        line 2: use r: box(l.opening)
-          is off by 1mm, given
-            line 1: use l: box(r.opening + 1mm)
-
-      """,
-  }
-}
-
-test "an argument that rests on itself may be left free" {
-  expect report_on("let span\nuse l: box(span - l.opening)\n{box}") == Report {
-    is_finished: false,
-    text: """
-      Cut list
-        nothing to cut yet
-
-      Not on the cut list
-        l.shelf  waiting  length is still free
-
-      Still free, for want of 1 equation
-        span            could be anything
-        l.shelf.length  = span / 2
-        l.opening       = span / 2
-
-      """,
-  }
-}
-
-test "moving an equation doesn't change which of a ring's arguments is called free" {
-  var lines: List<Text> = ["use l: slot(r.opening)", "use r: slot(l.opening)"]
-  lines.insert(each(0..=2), each("r.opening = l.opening", "l.opening = r.opening"))
-  expect rows_of("{lines.join("\n")}\nassembly slot(opening) \{\n}", "Still free")
-    == ["l.opening could be anything", "r.opening = l.opening"]
-}

@@ -1,164 +1,143 @@
-// Draws arguments and numbers that rest on each other in any way, and compares the report with a
-// model. That finds rings by trying every path, and solves the equations by a matrix's rank.
-import random { Rng }
-import ./matrices { can_all_hold, disputed, implies, row_for, settles, unknown_count }
-import ./printed { exact_length, table_of }
-import ./report { report_on }
+// Arguments that rest on themselves, or on each other. Drawn ones are in drawn_rings.tests.
+import ./plans { complaint, differences, rows_of }
+import ./report { Report, report_on }
 
-const plans_for_each_seed = 10
+const box = """
+  assembly box(opening) \{
+    part shelf: opening by 300mm by 18mm
+  }
+  """
 
-// What a definition is written as, unless what it rests on makes it a length.
-type Form = length_argument | number_argument | named_number
+// --- Rings that are solved ---
 
-// It comes to the constant, plus a multiple of each definition that it mentions.
-data Definition { form: Form, constant: Int, mentions: List<(Int, Int)> }
+test "two bays that rest on each other are solved" {
+  plan = "use l: box(900mm - r.opening)\nuse r: box(l.opening)\n{box}"
+  expect report_on(plan) == Report {
+    is_finished: true,
+    text: """
+      Cut list
+        Qty  Part     Length  Width  Thickness
+          1  l.shelf  450mm   300mm  18mm
+          1  r.shelf  450mm   300mm  18mm
 
-// `rests_on[a][b]` says whether a rests on b, directly or not.
-data Model { definitions: List<Definition>, rests_on: List<List<Bool>> }
+      """,
+  }
+}
 
-fn draw_model(edit rng: Rng) -> Model {
-  definitions = List.filled_by(unknown_count, _ => Definition {
-    form: Form.all[rng.below(Form.all.size)],
-    constant: rng.between(-1, 1),
-    mentions: List.filled_by(rng.below(3), _ => (rng.between(-1, 2), rng.below(unknown_count))),
-  })
-
-  var rests_on = definitions.map(definition => {
-    List.filled_by(unknown_count, other => definition.mentions.any(each => each.1 == other))
-  })
-
-  for middle in 0..unknown_count {
-    for a in 0..unknown_count {
-      for b in 0..unknown_count {
-        if rests_on[a][middle] and rests_on[middle][b] { rests_on[a][b] = true }
-      }
+test "an argument that's beside a ring may still be a number" {
+  plan = """
+    let ply = 18mm
+    use l: bay(1236mm - 2 * ply - r.opening, 3)
+    use r: bay(2 * l.opening, l.shelves - 1)
+    assembly bay(opening, shelves) \{
+      part shelf: shelves of opening by 300mm by ply
     }
+    """
+  expect report_on(plan) == Report {
+    is_finished: true,
+    text: """
+      Cut list
+        Qty  Part     Length  Width  Thickness
+          3  l.shelf  400mm   300mm  18mm
+          2  r.shelf  800mm   300mm  18mm
+
+      Lengths
+        ply  18mm
+
+      """,
   }
-
-  Model { definitions, rests_on }
 }
 
-fn positions() -> List<Int> { List.filled_by(unknown_count, at => at) }
-fn Model.is_in_ring(self, at: Int) -> Bool { @rests_on[at][at] }
+test "a ring of arguments may be in a conflict, which names their lines" {
+  plan = "use l: box(r.opening + 1mm)\nuse r: box(l.opening)\nl.opening = 400mm\n{box}"
+  expect report_on(plan) == Report {
+    is_finished: false,
+    text: """
+      Cut list
+        Qty  Part     Length  Width  Thickness
+          1  l.shelf  400mm   300mm  18mm
 
-fn Model.is_length(self, at: Int) -> Bool {
-  positions().any(other => {
-    (other == at or @rests_on[at][other])
-      and (@is_in_ring(other) or @definitions[other].form == :length_argument)
-  })
-}
+      Not on the cut list
+        r.shelf  waiting  length is in dispute
 
-// The only mistake that's drawn is a `number` in a ring.
-fn Model.is_named_number(self, at: Int) -> Bool {
-  @definitions[at].form == :named_number and (@is_in_ring(at) or not @is_length(at))
-}
+      Conflicts
+        line 2: use r: box(l.opening)
+          is off by 1mm, given
+            line 1: use l: box(r.opening + 1mm)
 
-// Two arguments share each `use` line.
-fn Model.name(self, at: Int) -> Text {
-  if @is_named_number(at) { "n{at}" } else { "u{at / 2}.x{at}" }
-}
-
-fn Model.number(self, at: Int) -> Int {
-  definition = @definitions[at]
-  definition.constant + definition.mentions.sum(((times, other)) => times * @number(other))
-}
-
-// Returns the definition's equation, in millimeters. A number that's mentioned is just its value.
-fn Model.row(self, at: Int) -> List<Int> {
-  var row = row_for(at + 1, @definitions[at].constant)
-  for (times, other) in @definitions[at].mentions {
-    if @is_length(other) { row[other + 1] -= times } else { row[0] -= times * @number(other) }
+      """,
   }
-
-  row
 }
 
-fn Model.as_length(self, at: Int) -> Text {
-  if @is_length(at) { @name(at) } else { "{@name(at)} * 1mm" }
-}
+test "an argument that rests on itself may be left free" {
+  expect report_on("let span\nuse l: box(span - l.opening)\n{box}") == Report {
+    is_finished: false,
+    text: """
+      Cut list
+        nothing to cut yet
 
-fn Model.expression(self, at: Int) -> Text {
-  is_length = @is_length(at)
-  var text = "{@definitions[at].constant}{if is_length { "mm" } else { "" }}"
-  for (times, other) in @definitions[at].mentions {
-    text.add(" - ({-times} * {if is_length { @as_length(other) } else { @name(other) }})")
+      Not on the cut list
+        l.shelf  waiting  length is still free
+
+      Still free, for want of 1 equation
+        span            could be anything
+        l.shelf.length  = span / 2
+        l.opening       = span / 2
+
+      """,
   }
-
-  text
 }
 
-// Writes the lines in a random order. Each definition is shown by a length, such as `seen2`. If
-// they're in an assembly, they hide uses that have the same names at the top.
-fn Model.written(self, is_nested: Bool, edit rng: Rng) -> Text {
-  var lines = positions().map(at => "let seen{at} = {@as_length(at)}"), rest = ""
-  for at in positions().filter(at => @is_named_number(at)) {
-    lines.push("number n{at} = {@expression(at)}")
-  }
+test "moving an equation doesn't change which of a ring's arguments is called free" {
+  var lines: List<Text> = ["use l: slot(r.opening)", "use r: slot(l.opening)"]
+  lines.insert(each(0..=2), each("r.opening = l.opening", "l.opening = r.opening"))
+  expect rows_of("{lines.join("\n")}\nassembly slot(opening) \{\n}", "Still free")
+    == ["l.opening could be anything", "r.opening = l.opening"]
+}
 
-  for use in 0..2 {
-    passed = positions().filter(at => at / 2 == use and not @is_named_number(at))
-    lines.push("use u{use}: kind{use}({passed.map(at => @expression(at)).join(", ")})")
-    rest.add("assembly kind{use}({passed.map(at => "x{at}").join(", ")}) \{\n}\n")
-    if is_nested {
-      rest.add("use u{use}: kind{use}({passed.map(_ => "7").join(", ")})\n")
+test "a ring of arguments isn't held to the limit on a chain of definitions, in either direction" {
+  step = each(1, 5999)
+  ring = List.filled_by(6000, n => "use u{n}: a(u{(n + step) % 6000}.b)").join("\n")
+  expect differences("{ring}\nassembly a(b) \{\n}").size == 6000
+}
+
+// --- Mistakes ---
+
+test "a number can't rest on itself by way of an argument" {
+  expect complaint("""
+    number n = a.count
+    use a: stack(n)
+    assembly stack(count) \{
+      part shelf: count of 400mm by 300mm by 18mm
     }
-  }
-
-  rng.shuffle(edit lines)
-  if not is_nested { return "{lines.join("\n")}\n{rest}" }
-  "assembly outer \{\n{lines.join("\n")}\n}\nuse top: outer\n{rest}"
+    """)
+    == "1: `n` is defined in terms of itself"
 }
 
-fn Model.check(self, plan: Str) {
-  circular = positions().filter(at => @is_named_number(at) and @is_in_ring(at))
-  report = report_on(plan) catch mistake {
-    expect circular.any(at => {
-      mistake.message.contains("n{at}` is defined in terms of itself")
-        and plan.lines()[mistake.line - 1].starts_with("number n{at}")
-    })
-
-    return
-  }
-
-  expect circular.is_empty()
-  rows = positions().map(at => @row(at))
-  is_disputed = disputed(rows)
-  trusted = positions().filter(at => not is_disputed[at]).map(at => copy rows[at])
-  lengths = table_of(report.text, "Lengths")
-  quotes = table_of(report.text, "Conflicts").map(row => row.join(" "))
-  for at in positions() {
-    seen = lengths.first_where(row => row[0].ends_with("seen{at}") and row[1] != "in dispute")
-    expect (seen is not none) == settles(trusted, row_for(at + 1))
-    if seen is some(row) {
-      expect implies(trusted, row_for_cell(at, report.text, row[1]))
-    }
-
-    // A quote names its argument if the line has another length.
-    expect is_disputed[at]
-      == (@is_length(at) and quotes.any(quote => {
-        quote.contains(": use u{at / 2}:")
-          and (quote.contains("for {@name(at)}:") or not quote.contains(", for "))
-      }))
-  }
-
-  is_solved = can_all_hold(rows) and positions().all(at => settles(rows, row_for(at + 1)))
-  expect report.is_finished
-    == (is_solved and lengths.all(row => exact_length(report.text, row[1]).sign() >= 0))
+test "a number in a ring is blamed, whichever line comes first" {
+  var lines: List<Text> = ["use a: stack(b.count)", "use b: stack(a.count / n)"]
+  lines.insert(each(0..=2), "part lid: a.count of ? by ? by ?")
+  at = each(0..=3)
+  lines.insert(at, "number n = 1 / a.count")
+  expect complaint("{lines.join("\n")}\nassembly stack(count) \{\n}")
+    == "{at + 1}: `n` is defined in terms of itself"
 }
 
-// Returns the row that says a definition has the length that's printed in a cell.
-fn row_for_cell(at: Int, report: Str, cell: Str) -> List<Int> {
-  length = exact_length(report, cell)
-  top = length.numerator.to_int() else panic("the drawn numbers are small")
-  row_for(at + 1, top, length.denominator.to_int() else panic("the drawn numbers are small"))
+test "a ring doesn't get ahead of an earlier mistake" {
+  expect complaint("let a = b\nnumber n = x.b\nuse x: y(n)\nassembly y(b) \{\n}")
+    == "1: `b` isn't declared"
+  expect complaint("use x: y(x.b)\nlet a = b\nnumber n = n\nassembly y(b) \{\n}")
+    == "2: `b` isn't declared"
 }
 
-test "arguments are solved like any equations, in any order, unless a number is in a ring" (
-  seed: u64,
-) {
-  var rng = random.new(seed)
-  for _ in 0..plans_for_each_seed {
-    model = draw_model(edit rng)
-    for is_nested in [false, true] { model.check(model.written(is_nested, edit rng)) }
-  }
+test "an argument in a ring is a length, and its equation is checked like any other" {
+  (argument, message) = each(
+    ("6 - x.b", "6 has no unit, so it can't be added to or taken from a length"),
+    ("x.b * x.b", "can't multiply a length by a length"),
+    ("1mm / x.b", "can't divide by a length"),
+    ("x.b + c", "`c` isn't declared"),
+  )
+  expect complaint("assembly a(b) \{\n}\nuse x: a({argument})") == "3: {message}"
+  expect complaint("assembly a(b) \{\npart p: b of ? by ? by ?\n}\nuse x: a(x.b)")
+    == "2: a count has to be a whole number, and at least 1 (in `x`)"
 }
