@@ -1,4 +1,5 @@
 import ./fraction { Fraction }
+import ./plans { rows_of }
 import ./syntax { Mistake }
 
 fn kinds(text: Str) -> List<Kind> { parse(text).statements.map(statement => statement.kind) }
@@ -62,4 +63,9 @@ test "each statement is read, on its own line, however the lines end" (lines: Li
   }
 
   expect parse(text).statements == expected
+}
+
+test "a plan whose lines end in CR alone isn't taken for one long comment" {
+  expect rows_of("# A box\rpart lid: 1mm by 2mm by 3mm\r", "Cut list")
+    == ["Qty Part Length Width Thickness", "1 lid 1mm 2mm 3mm"]
 }

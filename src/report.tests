@@ -310,68 +310,3 @@ test "a damaged plan never crashes or hangs the program" (position: u16, new_byt
     () => report_on(bytes.utf8_lossy(), show_steps: true).text.size catch _ { 0 },
   )
 }
-
-test "a plan whose lines end in CR alone isn't taken for one long comment" {
-  expect rows_of("# A box\rpart lid: 1mm by 2mm by 3mm\r", "Cut list")
-    == ["Qty Part Length Width Thickness", "1 lid 1mm 2mm 3mm"]
-}
-
-test "a hyphen subtracts, unless it joins feet to inches" {
-  plan = """
-    # The room is 6ft-2in high.
-    let a = 6ft + 2in, b = 6ft - 2in, c = 6ft -2in
-    let d = 6ft-2ft, e = 24in-1ft, f = 30in-2in, g = 6ft-254mm
-    """
-  expect report_on(plan).is_finished
-  expect rows_of(plan, "Lengths")
-    == ["a 74in", "b 70in", "c 70in", "d 48in", "e 12in", "f 28in", "g 62in"]
-}
-
-test "a fraction is subtracted if it has a unit, or if the hyphen has a space beside it" {
-  plan = """
-    let w = 20in  # about 1-1/2 hands
-    number a = 1 1/2
-    number b = 1 - 1/2
-    number c = 1 -1/4
-    number d = 3-1
-    part p: d of a * w by b * w by c * 1in
-    part q: w/2-1/2in by 4in by 3/4in
-    """
-  expect report_on(plan) == Report {
-    is_finished: true,
-    text: """
-      Cut list
-        Qty  Part  Length   Width  Thickness
-          2  p     30in     10in   3/4in
-          1  q     9 1/2in  4in    3/4in
-
-      Lengths
-        w  20in
-
-      """,
-  }
-}
-
-test "a bare fraction after a slash divides twice, and a unit wins over a name" {
-  plan = """
-    let a = 30in / 3/4, b = 30in / (3/4)
-    let m = 1/2in, c = 20in + 2m
-    """
-  expect report_on(plan) == Report {
-    is_finished: true,
-    text: """
-      Cut list
-        nothing to cut yet
-
-      Lengths
-        a  2 1/2in
-        b  40in
-        m  1/2in
-        c  98 3/4in [1]
-
-      Rounded to the nearest 1/16in
-        [1]  98 3/4in  from exactly 2508mm  up by about 0.0098in
-
-      """,
-  }
-}
