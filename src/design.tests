@@ -2,6 +2,8 @@ import ./fraction { Fraction }
 import ./parser { parse }
 import ./plans { complaint, differences }
 
+// --- Equations and parts ---
+
 test "a chain is an equation for each `=`, and names may be declared later" {
   a = Formula.variable(1)
   b = Formula.variable(2)
@@ -56,6 +58,8 @@ test "a part needs three sizes and a proper count" {
   expect complaint("let a\npart a: ? by ? by ?") == "2: `a` is also declared on line 1"
 }
 
+// --- Named numbers ---
+
 test "numbers can be defined in any order, and used as factors and counts" {
   design = design_of(parse("""
     let gap = 100mm / gaps
@@ -91,6 +95,8 @@ test "numbers that keep being squared are refused, and don't hang" {
   expect complaint("assembly a0(n) \{\n}\n{levels}\nuse u: a40(3)")
     .contains("has more than 1,000 digits")
 }
+
+// --- Sheets ---
 
 const birch = "sheet birch: 96in by 48in by 18mm, kerf 1/8in"
 

@@ -1,5 +1,6 @@
-// Draws plans whose parts are often alike, and compares their grouped reports with a model that's
-// written from the ticket. It works in whole units of 1/80mm, and shares no code with the grouping.
+// Draws plans whose parts are often alike, and compares their grouped reports with a model of the
+// rules under "Parts of the same size" in README.md. It works in whole units of 1/80mm, and shares
+// no code with the grouping.
 import random { Rng }
 import ./fraction { Fraction }
 import ./printed { exact_length, read_length, spelled_out, table_of }

@@ -1,5 +1,5 @@
-// Draws plans with sheets, and compares their reports with a model that's written from the ticket.
-// The model works in whole units of 1/80mm, and shares no code with the layout.
+// Draws plans with sheets, and compares their reports with a model of the rules under "Sheets" in
+// README.md. The model works in whole units of 1/80mm, and shares no code with the layout.
 import random { Rng }
 import ./fraction { Fraction }
 import ./printed { exact_length, read_length, spelled_out, table_of }

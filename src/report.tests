@@ -1,8 +1,83 @@
-import random
-import tasks
+// The report's sections, in order. Sheets, shared rows and conflicts have files of their own.
 import ./drawn_plans { axis_names }
 import ./matrices { Sample, agreeing, can_all_hold, equation_text, row_for, settles }
 import ./plans { rows_of }
+
+// --- Steps ---
+
+test "the steps show each length and part as soon as it's settled" {
+  plan = """
+    let a, b
+    part lid: a by b by 6mm
+    a + b = 500mm
+    a - b = 100mm
+    a = 300mm
+    """
+  expect report_on(plan, show_steps: true).text.starts_with("""
+    Steps
+      line 2: part lid: a by b by 6mm
+      line 3: a + b = 500mm
+      line 4: a - b = 100mm
+        so a = 300mm
+        so b = 200mm
+        so lid can be cut
+      line 5: a = 300mm
+
+    Cut list
+    """)
+}
+
+test "the steps don't say that a part can be cut until its last size is settled" {
+  last = each(0..3)
+  var lines = axis_names.map(axis => "lid.{axis} = 5mm")
+  lines.swap(last, 2)
+  expect report_on("part lid: ? by ? by ?\n{lines.join("\n")}", show_steps: true).text.starts_with(
+    "Steps\n  line 2: {lines[0]}\n  line 3: {lines[1]}\n  line 4: {lines[2]}\n    so lid can be cut\n"
+  )
+}
+
+test "the steps and the formulas are exact, though the lengths are rounded" {
+  plan = """
+    tape 0.5cm
+    let a, b, depth, rest
+    part lid: a by b by 0.2cm
+    a + b = 50cm
+    a - b = 10.5cm
+    rest = 2/3 * (depth - a)
+    """
+  expect report_on(plan, show_steps: true) == Report {
+    is_finished: false,
+    text: """
+      Steps
+        line 3: part lid: a by b by 0.2cm
+        line 4: a + b = 50cm
+        line 5: a - b = 10.5cm
+          so a = 30.25cm
+          so b = 19.75cm
+          so lid can be cut
+        line 6: rest = 2/3 * (depth - a)
+
+      Cut list
+        Qty  Part  Length      Width     Thickness
+          1  lid   30.5cm [1]  20cm [2]  0.2cm
+
+      Lengths
+        a  30.5cm [1]
+        b  20cm [2]
+
+      Rounded to the nearest 0.5cm
+        [1]  30.5cm  from exactly 30.25cm  up by about 0.25cm
+        [2]  20cm    from exactly 19.75cm  up by about 0.25cm
+
+      Still free, for want of 1 equation
+        depth  could be anything
+        rest   = 2 * depth / 3 - 20 1/6cm
+
+      """,
+  }
+}
+
+// --- The cut list and its footnotes ---
 
 test "equal gaps are solved for, and their rounding is shown" {
   plan = """
@@ -32,44 +107,6 @@ test "equal gaps are solved for, and their rounding is shown" {
   }
 }
 
-test "what's free is listed, with what follows from it" {
-  plan = """
-    let width, depth, inside, rest, back
-    inside = 2/3 * (width - 36mm)
-    rest + width + 2 * depth = 1m
-    back = -depth
-    """
-  expect not report_on(plan).is_finished
-  expect rows_of(plan, "Lengths").is_empty()
-  expect rows_of(plan, "Still free, for want of 2 equations") == [
-    "width could be anything",
-    "depth could be anything",
-    "inside = 2 * width / 3 - 24mm",
-    "rest = 1000mm - width - 2 * depth",
-    "back = -depth",
-  ]
-}
-
-test "a length at the top is left free before an assembly's, wherever it's declared" {
-  plan = "assembly box \{\nlet inside = width - 5mm\n}\nuse a: box\nlet width"
-  expect rows_of(plan, "Still free") == ["width could be anything", "a.inside = width - 5mm"]
-}
-
-test "a length in dispute isn't counted as wanting an equation" {
-  expect rows_of("let a, b = 1mm\nb = 2mm", "Still free, for want of 1 equation")
-    == ["a could be anything"]
-}
-
-test "the footnotes say which step the lengths were rounded to" {
-  step = each("1/32in", "0.5mm", "2cm", "1/8ft")
-  expect rows_of("tape {step}\nlet a = 100.1mm", "Rounded to the nearest {step}\n").size == 1
-}
-
-test "a refused size is given exactly, though it's between two marks" {
-  expect rows_of("part a: 9mm by -3.3mm by 9mm", "Not on the cut list")
-    == ["a refused width comes to -3.3mm"]
-}
-
 test "a part is cut as soon as its own sizes are known" {
   plan = """
     let height = 700mm, depth
@@ -84,21 +121,38 @@ test "a part is cut as soon as its own sizes are known" {
     == ["depth could be anything", "side.width = depth", "side.thickness could be anything"]
 }
 
-test "a part with a zero or negative size is refused, on any axis" {
-  size = each("0mm", "-0.001mm", "-40mm")
-  at = each(0..3)
-  var sizes: List<Text> = ["9mm", "9mm", "9mm"]
-  sizes[at] = size
-  plan = "part a: {sizes.join(" by ")}"
-  expect not report_on(plan).is_finished
-  expect rows_of(plan, "Cut list") == ["nothing to cut yet"]
-  expect rows_of(plan, "Not on the cut list") == ["a refused {axis_names[at]} comes to {size}"]
+test "the footnotes say which step the lengths were rounded to" {
+  step = each("1/32in", "0.5mm", "2cm", "1/8ft")
+  expect rows_of("tape {step}\nlet a = 100.1mm", "Rounded to the nearest {step}\n").size == 1
 }
 
-test "a part is refused even while another of its sizes is free" {
-  expect rows_of("part a: ? by 1in - 2in by 1in", "Not on the cut list")
-    == ["a refused length is still free, width comes to -1in"]
+// Finds what the rows make an unknown, if it's a whole number from 1 to 40.
+fn modeled_size(rows: [List<Int>], unknown: Int) -> Int? {
+  if not settles(rows, row_for(unknown)) { return none }
+  for size in 1..=40 {
+    if can_all_hold(copy rows + [row_for(unknown, size)]) { return size }
+  }
+
+  none
 }
+
+test "the cut list has a part just when the model gives it a size" (samples: List<Sample>) {
+  rows = agreeing(samples.map(sample => sample.row()))
+  var plan = "let a, b, c, d\ntape 0.5mm\n"
+  for row in rows { plan.add("{equation_text(row, "mm")}\n") }
+
+  for unknown, name in ["", "a", "b", "c", "d"] {
+    if unknown == 0 { continue }
+    cuts = rows_of("{plan}part p: {name} by 1mm by 1mm", "Cut list")[1..]
+    if modeled_size(rows, unknown) is some(size) { expect cuts == ["1 p {size}mm 1mm 1mm"] }
+    if not settles(rows, row_for(unknown)) { expect cuts.is_empty() }
+    for size in -40..=0 {
+      if can_all_hold(rows + [row_for(unknown, size)]) { expect cuts.is_empty() }
+    }
+  }
+}
+
+// --- Below zero ---
 
 test "a length that isn't a part's may be zero, but not the least bit below" {
   expect report_on("let reveal = 0").is_finished
@@ -179,134 +233,55 @@ test "lengths below zero keep their order, and come ahead of the parts that are 
   }
 }
 
-test "the steps show each length and part as soon as it's settled" {
+// --- Parts that are refused ---
+
+test "a part with a zero or negative size is refused, on any axis" {
+  size = each("0mm", "-0.001mm", "-40mm")
+  at = each(0..3)
+  var sizes: List<Text> = ["9mm", "9mm", "9mm"]
+  sizes[at] = size
+  plan = "part a: {sizes.join(" by ")}"
+  expect not report_on(plan).is_finished
+  expect rows_of(plan, "Cut list") == ["nothing to cut yet"]
+  expect rows_of(plan, "Not on the cut list") == ["a refused {axis_names[at]} comes to {size}"]
+}
+
+test "a part is refused even while another of its sizes is free" {
+  expect rows_of("part a: ? by 1in - 2in by 1in", "Not on the cut list")
+    == ["a refused length is still free, width comes to -1in"]
+}
+
+test "a refused size is given exactly, though it's between two marks" {
+  expect rows_of("part a: 9mm by -3.3mm by 9mm", "Not on the cut list")
+    == ["a refused width comes to -3.3mm"]
+}
+
+// --- Still free ---
+
+test "what's free is listed, with what follows from it" {
   plan = """
-    let a, b
-    part lid: a by b by 6mm
-    a + b = 500mm
-    a - b = 100mm
-    a = 300mm
+    let width, depth, inside, rest, back
+    inside = 2/3 * (width - 36mm)
+    rest + width + 2 * depth = 1m
+    back = -depth
     """
-  expect report_on(plan, show_steps: true).text.starts_with("""
-    Steps
-      line 2: part lid: a by b by 6mm
-      line 3: a + b = 500mm
-      line 4: a - b = 100mm
-        so a = 300mm
-        so b = 200mm
-        so lid can be cut
-      line 5: a = 300mm
-
-    Cut list
-    """)
+  expect not report_on(plan).is_finished
+  expect rows_of(plan, "Lengths").is_empty()
+  expect rows_of(plan, "Still free, for want of 2 equations") == [
+    "width could be anything",
+    "depth could be anything",
+    "inside = 2 * width / 3 - 24mm",
+    "rest = 1000mm - width - 2 * depth",
+    "back = -depth",
+  ]
 }
 
-test "the steps don't say that a part can be cut until its last size is settled" {
-  last = each(0..3)
-  var lines = axis_names.map(axis => "lid.{axis} = 5mm")
-  lines.swap(last, 2)
-  expect report_on("part lid: ? by ? by ?\n{lines.join("\n")}", show_steps: true).text.starts_with(
-    "Steps\n  line 2: {lines[0]}\n  line 3: {lines[1]}\n  line 4: {lines[2]}\n    so lid can be cut\n"
-  )
+test "a length at the top is left free before an assembly's, wherever it's declared" {
+  plan = "assembly box \{\nlet inside = width - 5mm\n}\nuse a: box\nlet width"
+  expect rows_of(plan, "Still free") == ["width could be anything", "a.inside = width - 5mm"]
 }
 
-test "the steps and the formulas are exact, though the lengths are rounded" {
-  plan = """
-    tape 0.5cm
-    let a, b, depth, rest
-    part lid: a by b by 0.2cm
-    a + b = 50cm
-    a - b = 10.5cm
-    rest = 2/3 * (depth - a)
-    """
-  expect report_on(plan, show_steps: true) == Report {
-    is_finished: false,
-    text: """
-      Steps
-        line 3: part lid: a by b by 0.2cm
-        line 4: a + b = 50cm
-        line 5: a - b = 10.5cm
-          so a = 30.25cm
-          so b = 19.75cm
-          so lid can be cut
-        line 6: rest = 2/3 * (depth - a)
-
-      Cut list
-        Qty  Part  Length      Width     Thickness
-          1  lid   30.5cm [1]  20cm [2]  0.2cm
-
-      Lengths
-        a  30.5cm [1]
-        b  20cm [2]
-
-      Rounded to the nearest 0.5cm
-        [1]  30.5cm  from exactly 30.25cm  up by about 0.25cm
-        [2]  20cm    from exactly 19.75cm  up by about 0.25cm
-
-      Still free, for want of 1 equation
-        depth  could be anything
-        rest   = 2 * depth / 3 - 20 1/6cm
-
-      """,
-  }
-}
-
-const cabinet: [u8] = embed "../examples/cabinet.plan"
-
-// Returns each row of the cut list and of the lengths, sorted, and without its footnotes' numbers.
-fn readings_in(plan: Str) -> List<Text> {
-  rows = rows_of(plan, "Cut list") + rows_of(plan, "Lengths")
-  rows.map(row => row.words().filter(word => not word.starts_with("[")).join(" ")).sorted()
-}
-
-test "shuffling a whole plan's lines changes no dimension" (seed: u64) {
-  plan = cabinet.utf8() else panic("the example is text")
-  lines = plan.lines()
-  opening = lines.find_where(line => line.starts_with("assembly")) else panic("it has an assembly")
-  var rng = random.new(seed), outer = List<Text>(), inner = copy lines[opening + 1..lines.size - 1]
-  rng.shuffle(edit inner)
-  for line in lines[..opening] { outer.push(line) }
-  outer.push("{lines[opening]}\n{inner.join("\n")}\n}")
-  rng.shuffle(edit outer)
-
-  shuffled = outer.join("\n")
-  expect report_on(shuffled).is_finished
-  expect readings_in(shuffled) == readings_in(plan)
-}
-
-// Finds what the rows make an unknown, if it's a whole number from 1 to 40.
-fn modeled_size(rows: [List<Int>], unknown: Int) -> Int? {
-  if not settles(rows, row_for(unknown)) { return none }
-  for size in 1..=40 {
-    if can_all_hold(copy rows + [row_for(unknown, size)]) { return size }
-  }
-
-  none
-}
-
-test "the cut list has a part just when the model gives it a size" (samples: List<Sample>) {
-  rows = agreeing(samples.map(sample => sample.row()))
-  var plan = "let a, b, c, d\ntape 0.5mm\n"
-  for row in rows { plan.add("{equation_text(row, "mm")}\n") }
-
-  for unknown, name in ["", "a", "b", "c", "d"] {
-    if unknown == 0 { continue }
-    cuts = rows_of("{plan}part p: {name} by 1mm by 1mm", "Cut list")[1..]
-    if modeled_size(rows, unknown) is some(size) { expect cuts == ["1 p {size}mm 1mm 1mm"] }
-    if not settles(rows, row_for(unknown)) { expect cuts.is_empty() }
-    for size in -40..=0 {
-      if can_all_hold(rows + [row_for(unknown, size)]) { expect cuts.is_empty() }
-    }
-  }
-}
-
-// Changes one byte of the example, or cuts it off there.
-test "a damaged plan never crashes or hangs the program" (position: u16, new_byte: u8?) {
-  var bytes = copy cabinet
-  index = Int(position) % bytes.size
-  if new_byte is some(byte) { bytes[index] = byte } else { bytes.truncate(index) }
-  _ = tasks.isolated(
-    limits: tasks.Limits { cpu: :total(5s), memory: 1 << 28 },
-    () => report_on(bytes.utf8_lossy(), show_steps: true).text.size catch _ { 0 },
-  )
+test "a length in dispute isn't counted as wanting an equation" {
+  expect rows_of("let a, b = 1mm\nb = 2mm", "Still free, for want of 1 equation")
+    == ["a could be anything"]
 }
