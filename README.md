@@ -1,18 +1,80 @@
 # cutlist
 
-Describe a cabinet's parts by how they relate, in any order, and get a cut list. If the plywood turns
-out thinner than its label, change one line. It also tells you how many sheets to buy and how to
-cut them up, which lengths are still free, and which statements conflict.
+`cutlist` is a command that works out the sizes of a cabinet's parts. You write a plan that says how the
+parts relate, in any order, and it prints a cut list. If the plywood turns out thinner than its label,
+you change one line and run it again. It can also tell you how many sheets to buy and how to cut them up.
+
+The working out is proved, while reading the plan and printing the report are only tested.
+[What's proved, and what isn't](#whats-proved-and-what-isnt) has the details.
+
+## A first plan
+
+This plan is in examples/bookcase.plan. Each part has a length, a width and a thickness. The plan never
+says how large the gap is, but its last line settles that.
+
+    # A bookcase with four shelves, and equal gaps between them.
+    let ply = 18mm, width = 800mm, height = 900mm, depth = 300mm
+    let gap
+
+    part side: 2 of height by depth by ply
+    part shelf: 4 of width - 2 * ply by depth by ply
+    3 * gap + 4 * ply = height
+
+Build the program and run it on the plan, from the top of this project:
 
     stet build -o tmp/cutlist
-    tmp/cutlist examples/cabinet.plan
+    tmp/cutlist examples/bookcase.plan
 
-With no file, it reads standard input. `--steps` also shows what each statement settled when it was
-met, and `--group` puts parts of the same size on one row. It exits with 0 if the plan is finished, 1
-if anything is free, refused, below zero, in conflict or left off its sheet, 2 if the plan can't be read
-or is too large, and 3 if the output couldn't be written.
+It prints this report:
 
-## A plan
+    Cut list
+      Qty  Part   Length  Width  Thickness
+        2  side   900mm   300mm  18mm
+        4  shelf  764mm   300mm  18mm
+
+    Lengths
+      ply     18mm
+      width   800mm
+      height  900mm
+      depth   300mm
+      gap     276mm
+
+If you change `ply` to `17mm`, the shelves become 766mm long. There's a larger plan, with drawers and
+in inches, in examples/cabinet.plan.
+
+## Running it
+
+The program reads the file that you name, or standard input if you name none. With `--steps`, it also
+shows what each statement settled when it was met. With `--group`, it puts parts of the same size on one
+row.
+
+It exits with 0 if the plan is finished, and with 1 if anything is free, refused, below zero, in conflict
+or left off its sheet. It exits with 2 if the plan can't be read or is too large, and with 3 if the output
+couldn't be written.
+
+## The language
+
+A plan is UTF-8 text. Each statement takes one line, and `#` starts a comment. A name can be used above
+its declaration.
+
+| Statement | What it does |
+|-|-|
+| `let gap, ply = 18mm` | Declares unknown lengths, each with an equation if you like. |
+| `a + 2 * ply = b = 30in` | Says that lengths are equal. Unknowns can be on any side. |
+| `number shelves = 3` | Names a plain number, for use as a count or a factor. |
+| `part door: 2 of height by ? by ply` | Adds a part, with the unknowns `door.length`, `door.width` and `door.thickness`. `?` leaves a size to other equations, and `2 of` is optional. |
+| `sheet birch: 96in by 48in by 18mm, kerf 1/8in` | Declares a kind of sheet, with the unknowns `birch.length`, `birch.width`, `birch.thickness` and `birch.kerf`. Each needs a length or a `?`. The kerf is what the saw removes. It can't be inside an assembly. |
+| `part side: 2 of height by depth from birch` | Stands for `by birch.thickness`, and also lays the part out on that sheet, even from inside an assembly. |
+| `assembly drawer(opening) {` … `}` | Defines statements to reuse. Each use gets its own copy of the names that are declared inside. It can also see the names at the top of the plan. |
+| `use top: 2 of drawer(inside)` | Uses an assembly, whose names become `top.runner`, `top.front.width` and so on. An argument is a length, known or not, or a number. |
+| `tape 1/32in` | Sets the unit and the step to print in. Without it, that's 1/16in if the plan has any inches or feet, and otherwise 1mm. |
+
+Lengths are written as `18mm`, `1.8cm`, `2m`, `3/4in`, `1 1/2"` or `6ft`, and can be mixed. They can be
+added, subtracted, and multiplied or divided by numbers, with parentheses as usual.
+
+## Unfinished plans
+
+A length that the plan doesn't settle is never guessed. This plan gives no depth:
 
     let ply = 18mm, height = 36in, depth, gap
     number shelves = 2
@@ -20,7 +82,8 @@ or is too large, and 3 if the output couldn't be written.
     part divider: gap by 6in by ply
     (shelves + 1) * gap + (shelves + 2) * ply = height
 
-prints
+So the report lists what can be cut already, and says what's missing. As in any report, each length that
+had to be rounded to the tape has a footnote.
 
     Cut list
       Qty  Part     Length         Width  Thickness
@@ -42,38 +105,6 @@ prints
       depth       could be anything
       side.width  = depth
 
-## The language
-
-Each statement takes one line, and `#` starts a comment. A name can be used above its declaration.
-
-| Statement | What it does |
-|-|-|
-| `let gap, ply = 18mm` | Declares unknown lengths, each with an equation if you like. |
-| `a + 2 * ply = b = 30in` | Says that lengths are equal. Unknowns can be on any side. |
-| `number shelves = 3` | Names a plain number, for use as a count or a factor. |
-| `part door: 2 of height by ? by ply` | Adds a part, with the unknowns `door.length`, `door.width` and `door.thickness`. `?` leaves a size to other equations, and `2 of` is optional. |
-| `sheet birch: 96in by 48in by 18mm, kerf 1/8in` | Declares a kind of sheet, with the unknowns `birch.length`, `birch.width`, `birch.thickness` and `birch.kerf`. Each needs a length or a `?`. The kerf is what the saw removes. It can't be inside an assembly. |
-| `part side: 2 of height by depth from birch` | Stands for `by birch.thickness`, and also lays the part out on that sheet, even from inside an assembly. |
-| `assembly drawer(opening) {` … `}` | Defines statements to reuse. Each use gets its own copy of the names that are declared inside. It can also see the names at the top of the plan. |
-| `use top: 2 of drawer(inside)` | Uses an assembly, whose names become `top.runner`, `top.front.width` and so on. An argument is a length, known or not, or a number. |
-| `tape 1/32in` | Sets the unit and the step to print in. Without it, that's 1/16in if the plan has any inches or feet, and otherwise 1mm. |
-
-Lengths are written as `18mm`, `1.8cm`, `2m`, `3/4in`, `1 1/2"` or `6ft`, and can be mixed. They can be
-added, subtracted, and multiplied or divided by numbers, with parentheses as usual.
-
-Feet can't be joined to inches by a hyphen with no space on either side, as in `6ft-2in` or
-`5 ft-6 1/2"`. That could be a sum or a subtraction, so the plan is refused. Write `(6ft + 2in)` or
-`6ft - 2in`. Nor can a whole number be joined in that way to a fraction that has no unit, as in `1-1/2`
-or even `w/2-1/2*ply`. Write `1 1/2` or `1 - 1/2`.
-
-Every other hyphen subtracts, as in `6ft -2in`, `6ft-2ft`, `24in-1ft` and `6ft-254mm`. **So a space or a
-unit gets past that check:** `1 -1/2` is a half, and `w/2-1/2in` is half an inch less than `w/2`.
-
-Arguments may rest on each other, as in `use l: box(900mm - r.opening)` with `use r: box(l.opening)`,
-which makes both openings 450mm. An argument that rests on itself, directly or through a ring of
-others, is a length, and its equation on the `use` line is solved like any other. A `number` can't rest
-on itself, even by way of an argument.
-
 A part stays off the cut list, with the reason, if one of its sizes is free, is zero or less, or rests
 on a statement that's in a conflict. For this, each equation on a `let` line, each size on a `part`
 or `sheet` line and each argument of a `use` is a statement of its own.
@@ -93,12 +124,15 @@ counts too,** so make it positive and subtract it.
 
 ## Sheets
 
+If a part comes `from` a sheet, the report says how many sheets to buy and how to cut them. A plan without
+sheets has nothing about them in its report.
+
     sheet birch: 96in by 48in by 3/4in, kerf 1/8in
     part shelf: 5 of 22in by 12in from birch
     part top: 30in by 20in from birch
     part side: 2 of 30in by 24in from birch
 
-prints this after the cut list:
+This plan's report has this section after the cut list:
 
     Buy 2 sheets of birch
       Sheet  Rip   Crosscut
@@ -121,18 +155,17 @@ over 10,000 pieces is refused.
 A `from` part that isn't laid out is listed under "Not on a sheet", and its sheet's heading ends with
 "so far". The reason is the first of these that applies:
 
-- `not on the cut list`.
-- `check birch.length`, `birch.width` or `birch.kerf`, if that's free, in dispute, or zero or less. A
-  kerf of zero is fine.
-- `too large for birch`, if its exact length or width exceeds the sheet's.
-
-`sheet`, `kerf` and `from` can also be used as names.
+- It says `not on the cut list` if the part can't be cut.
+- It says `check birch.length`, `birch.width` or `birch.kerf` if that's free, in dispute, or zero or less.
+  A kerf of zero is fine.
+- It says `too large for birch` if the part's exact length or width exceeds the sheet's.
 
 ## Parts of the same size
 
-With `--group`, parts on the cut list share a row if their lengths and their widths read the same on
-the tape, their thicknesses are exactly equal, and they come `from` the same sheet or none of them has a
-`from`. Because of the grain, length and width are never swapped to make a match.
+Each part has its own row of the cut list, unless you give `--group`. Then parts share a row if their
+lengths and their widths read the same on the tape, their thicknesses are exactly equal, and they come
+`from` the same sheet or none of them has a `from`. Because of the grain, length and width are never
+swapped to make a match.
 
     Cut list
       Qty  Part                      Length  Width  Thickness
@@ -189,37 +222,87 @@ These are proved:
   are kept in lowest terms, which is only tested.
 
 The main claims are on `work_out` in src/outcome.stet, `lay_out` in src/layout.stet, `grouped` in
-src/grouping.stet, and `narrowed_conflicts` in src/blame.stet.
+src/grouping.stet, `narrowed_conflicts` in src/blame.stet, and `is_finished` in src/verdict.stet.
 
-These are only tested, mostly by comparing generated plans with a separate model:
+The rest is only tested, mostly by comparing generated plans with a separate model:
 
-- **Reading a plan.** That's its units, arithmetic, counts and tape, its chains such as `a = b = c`, its
-  rings of arguments, and what each name means, including the sheet after `from`. So it's only tested
-  that `6ft-2in` and `1-1/2` are refused, and that one use's unknowns never leak into another's.
-- **Printing the report,** including `--steps`, and the exit code. So it's only tested that every
-  rounding has a footnote, even in a shared row, that a strip's printed Rip is wide enough for its
-  pieces, and that following its row gives each piece the width on the cut list.
-- **Which layout you get.** That's the strip and the sheet that each piece goes on, and so how many
-  sheets to buy, and that moving lines doesn't change them. It's also that a piece takes up no more room
-  than it needs, and which reason is given for a part that's left off.
-- **The order of shared rows** and of the parts in them, and that `--group` changes nothing in the other
-  sections but the footnotes' numbers.
-- **What's said of a conflict:** which statements it quotes, that it needs all of them, and how far off
-  it is.
-- **That fractions are kept in lowest terms.** Telling that a count is whole, or that a length is
-  exactly on a mark, relies on this too.
-- **Damaged and oversized plans.** A damaged copy of the example doesn't crash or hang the program, and
-  a plan over one of the limits in NOTES.md is refused. The test of the time limit is in slow/, and is
-  run by hand.
+- **Reading a plan** is only tested. That covers its units, arithmetic, counts and tape, its chains such as
+  `a = b = c`, its rings of arguments, and what each name means, including the sheet after `from`. So it's
+  only tested that `6ft-2in` and `1-1/2` are refused, and that one use's unknowns never leak into another's.
+- **Printing the report** is only tested, including `--steps`, and so is the exit code. So it's only tested
+  that every rounding has a footnote, even in a shared row, that a strip's printed Rip is wide enough for
+  its pieces, and that following its row gives each piece the width on the cut list.
+- Tests check **which layout you get.** That's the strip and the sheet that each piece goes on, and so how
+  many sheets to buy, and that moving lines doesn't change them. They also check that a piece takes up no
+  more room than it needs, and which reason is given for a part that's left off.
+- Tests check **the order of shared rows** and of the parts in them, and that `--group` changes nothing in
+  the other sections but the footnotes' numbers.
+- Tests check **what's said of a conflict,** which is the statements that it quotes, that it needs all of
+  them, and how far off it is.
+- Tests check that **fractions are kept in lowest terms.** Telling that a count is whole, or that a length
+  is exactly on a mark, relies on this too.
+- Tests try **damaged and oversized plans.** A damaged copy of examples/cabinet.plan doesn't crash or hang
+  the program, and a plan over one of the limits is refused. The test of the time limit is in slow/, and
+  is run by hand.
 
-## Very large plans
+## Fine points
+
+### Hyphens
+
+Feet can't be joined to inches by a hyphen with no space on either side, as in `6ft-2in` or
+`5 ft-6 1/2"`. That could be a sum or a subtraction, so the plan is refused. Write `(6ft + 2in)` or
+`6ft - 2in`. Nor can a whole number be joined in that way to a fraction that has no unit, as in `1-1/2`
+or even `w/2-1/2*ply`. Write `1 1/2` or `1 - 1/2`.
+
+Every other hyphen subtracts, as in `6ft -2in`, `6ft-2ft`, `24in-1ft` and `6ft-254mm`. **So a space or a
+unit gets past that check:** `1 -1/2` is a half, and `w/2-1/2in` is half an inch less than `w/2`.
+
+### Numbers and names
+
+- `30in / 3/4` divides twice, by 3 and then by 4. To divide by three quarters, write `30in / (3/4)`.
+- `2m` is two meters, even after `let m`. To multiply, write `2 * m`.
+- A count has to be a whole number, and at least 1.
+- A name can't have a combining mark, such as an accent that's saved apart from its letter.
+- `sheet`, `kerf` and `from` can also be used as names.
+
+### Assemblies
+
+An assembly sees its own names, and then those at the top of the plan. It doesn't see the names of an
+assembly that uses it.
+
+Arguments may rest on each other, as in `use l: box(900mm - r.opening)` with `use r: box(l.opening)`,
+which makes both openings 450mm. An argument that rests on itself, directly or through a ring of
+others, is a length, and its equation on the `use` line is solved like any other. A `number` can't rest
+on itself, even by way of an argument.
+
+### Very large plans
 
 A plan that needs more than 2 GiB of memory or 60 seconds of computing is stopped, with exit code 2
 and no report. The last line on standard error says which, after a trace from the runtime. 20,000 uses
 of an assembly take about a second. A chain of lengths that each rest on the last takes memory by its
 square, about 200 MB for 2,000. With a part on each link, a chain or a ring of arguments also takes
 time by its cube, about 3 seconds for 1,000. Laying out 10,000 pieces takes about half a second.
+
 Finding which statements a conflict needs takes longer if its chains repeat other statements: about half
 a second for one conflict that runs through 1,000 such chains, and 10 seconds for 300 through 300 each.
+
 Every row of the cut list is padded to the longest, so with `--group`, 5,000 parts on one row beside
 5,000 other rows make a report of about 470 MB, and 10,000 of each go over the limit on memory.
+
+## Working on the program
+
+Run `stet test --scripts` to test it, and `stet prove` to prove its claims. NOTES.md has the rules that
+must always hold, and the small ones that this page leaves out.
+
+`report_on` in src/report.stet takes a plan through these stages:
+
+1. src/parser.stet and src/line_reader.stet read the text into statements.
+2. src/design.stet turns those into unknowns and equations. A statement that equates lengths is called an
+   assertion there, and it's what a conflict is blamed on.
+3. src/outcome.stet has the equations solved, and decides which parts can be cut.
+4. src/layout.stet lays parts out on their sheets, and src/verdict.stet decides whether the plan is finished.
+5. src/report.stet writes the sections, with the rows from src/grouping.stet and the conflicts from
+   src/blame.stet.
+
+Each file of tests in src/ is named for its module or its subject, and the `drawn_` ones are for generated
+plans. The scripts in test/ run the built program.

@@ -1,8 +1,23 @@
-// Shuffles and damages the example plan.
+// Runs the plans in examples/, as they are and with their lines shuffled or damaged.
 import random
 import tasks
 import ./plans { rows_of }
 import ./report { report_on }
+
+const bookcase: [u8] = embed "../examples/bookcase.plan"
+const readme: [u8] = embed "../README.md"
+
+fn indented(text: Str) -> Text {
+  text.lines().map(line => if line.is_empty() { "\n" } else { "    {line}\n" }).join("")
+}
+
+test "the README's first plan is finished, and runs as shown" {
+  plan = bookcase.utf8() else panic("the example is text")
+  report = report_on(plan)
+  expect report.is_finished
+  expect readme.contains(indented(plan)) and readme.contains(indented(report.text))
+  expect rows_of(plan.replace("18mm", "17mm"), "Cut list")[2] == "4 shelf 766mm 300mm 17mm"
+}
 
 const cabinet: [u8] = embed "../examples/cabinet.plan"
 
