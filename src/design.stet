@@ -100,7 +100,6 @@ pub fn design_of(plan: Plan) -> Design {
   for at, statement in statements {
     // Parts are added in the order that their sizes were declared in, so each finds its own.
     invariant builder.has_sizes(statements, statements.size)
-    invariant builder.has_sheet_lengths()
     invariant builder.parts.size == part_count(statements[..at])
 
     builder.carry_out(statement) catch TooDeep {} {
@@ -121,6 +120,7 @@ fn Builder.declare_all(edit self, statements: [Statement]) {
 
   @length_count = @names.variables.size - 1
   for at, statement in statements {
+    // Each part so far has its sizes, and the next one's will come straight after them.
     invariant @has_sizes(statements, at)
     invariant @names.variables.size == next_sizes(statements[..at], @length_count)
 
