@@ -64,9 +64,8 @@ fn Search.remove(edit self, equation: Size) {
 // Whether the assertion has an equation that's in dispute, as `findings_of` would judge it. That's
 // so if cancellations that share equations lead from one of its own to a conflict.
 fn Search.is_off(self) -> Bool {
-  conflicts = @cancellations.filter(each => each.is_conflict())
-  if conflicts.is_empty() { return false }
-  if conflicts.any(each => @has_own(each)) { return true }
+  if not @cancellations.any(each => each.is_conflict()) { return false }
+  if @cancellations.any(each => @is_own_conflict(each)) { return true }
 
   var groups = graph.UnionFind()
   for each in @cancellations {
@@ -74,6 +73,7 @@ fn Search.is_off(self) -> Bool {
   }
 
   labels = groups.labels(@equation_count)
+  conflicts = @cancellations.filter(each => each.is_conflict())
   disputed = Set.of(conflicts.map(each => labels[each.first_equation()]))
   labels[@first_own..].any(label => disputed.has(label))
 }
@@ -94,11 +94,11 @@ fn Search.one_conflict(edit self, preferred: Size) -> List<Size> {
 
 // The same, but returns none unless one of the cancellations is such a conflict as it stands.
 fn Search.own_conflict(self, preferred: Size) -> List<Size>? {
-  conflicts = @cancellations.filter(each => each.is_conflict() and @has_own(each))
+  conflicts = @cancellations.filter(each => @is_own_conflict(each))
   best = try conflicts.min_by(each => not each.has(preferred))
   best.multiples.terms.map(term => term.index).sorted_by(source => source == preferred)
 }
 
-fn Search.has_own(self, cancellation: Cancellation) -> Bool {
-  cancellation.multiples.terms.any(term => term.index >= @first_own)
+fn Search.is_own_conflict(self, cancellation: Cancellation) -> Bool {
+  cancellation.is_conflict() and cancellation.multiples.terms.any(term => term.index >= @first_own)
 }
